@@ -1,0 +1,136 @@
+// Finds the entries that belong to one household.
+import graph
+import unicode
+
+// Something that ties together all who share it. An address never matches a token.
+pub type Link = address(Text) | payment_token(Text)
+
+// Returns an entry's links, each in a standard spelling. A blank one is left out, or it would tie
+// strangers together.
+pub fn links_of(address: Str, payment_token: Str) -> List<Link> {
+  place = standard_address(address)
+  token = unicode.trim(payment_token)
+  var links = List<Link>()
+  if not place.is_empty() { links.push(:address(place)) }
+  if not token.is_empty() { links.push(:payment_token(token)) }
+  links
+}
+
+// Drops case, spacing and punctuation. A gap between two digits is kept, since "1/23 High St" and
+// "12/3 High St" are different homes.
+fn standard_address(address: Str) -> Text {
+  var standard = "", follows_digit = false, follows_gap = false
+  for c in unicode.nfkd(unicode.fold_full(unicode.nfkd(address))).chars {
+    if unicode.is_default_ignorable(c) { continue }
+    if is_gap(c) {
+      follows_gap = true
+      continue
+    }
+
+    is_digit = unicode.is_digit(c)
+    if is_digit and follows_digit and follows_gap { standard.push(' ') }
+    standard.push_char(c)
+    (follows_digit, follows_gap) = (is_digit, false)
+  }
+
+  standard
+}
+
+fn is_gap(c: Char) -> Bool {
+  c.is_space() or unicode.is_punctuation_or_symbol(c) or not unicode.is_printable(c)
+}
+
+// Any two entries that share a link have the same household.
+pub spec fn keeps_together(links: [List<Link>], households: [Size]) -> Bool {
+  households.size == links.size and every a in 0..links.size {
+    every b in 0..links.size {
+      every link in links[a] {
+        if links[b].has(link) { households[a] == households[b] }
+      }
+    }
+  }
+}
+
+// Takes each entry's links, and returns each entry's household, as the position of that household's
+// first entry. Entries that are tied only through others are one household too.
+pub fn group(links: [List<Link>]) -> List<Size> {
+  claim keeps_together(links, result)
+
+  // Strangers are never merged: entries are together only if every such grouping has them together.
+  claim every other: List<Size> {
+    if keeps_together(links, other) {
+      every a in 0..links.size {
+        every b in 0..links.size { result[a] != result[b] or other[a] == other[b] }
+      }
+    }
+  }
+
+  holders = last_holders(links)
+  var sets = graph.UnionFind.new()
+  for entry, own_links in links {
+    invariant every done in 0..entry { is_joined(sets, holders, done, links[done]) }
+    invariant joins_no_strangers(sets, links)
+
+    for at, link in own_links {
+      invariant every done in 0..entry { is_joined(sets, holders, done, links[done]) }
+      invariant is_joined(sets, holders, entry, own_links[..at])
+      invariant joins_no_strangers(sets, links)
+
+      _ = sets.union(entry, holders[link])
+    }
+  }
+
+  sets.labels(links.size)
+}
+
+// Returns the last entry that has each link.
+fn last_holders(links: [List<Link>]) -> Map<Link, Size> {
+  claim every own_links in links {
+    every link in own_links { result.has(link) }
+  }
+
+  claim every link, entry in result { entry < links.size and links[entry].has(link) }
+
+  var holders = Map<Link, Size>()
+  for entry, own_links in links {
+    invariant every done in 0..entry {
+      every link in links[done] { holders.has(link) }
+    }
+
+    for at, link in own_links {
+      invariant every done in 0..entry {
+        every each in links[done] { holders.has(each) }
+      }
+
+      invariant every each in own_links[..at] { holders.has(each) }
+
+      holders[link] = entry
+    }
+  }
+
+  holders
+}
+
+spec fn is_joined(
+  sets: graph.UnionFind,
+  holders: Map<Link, Size>,
+  entry: Int,
+  links: [Link],
+) -> Bool {
+  every link in links {
+    holders.get(link) is some(holder)
+      and sets.smallest_in_set(entry) == sets.smallest_in_set(holder)
+  }
+}
+
+spec fn joins_no_strangers(sets: graph.UnionFind, links: [List<Link>]) -> Bool {
+  every other: List<Size> {
+    if keeps_together(links, other) {
+      every a in 0..links.size {
+        every b in 0..links.size {
+          sets.smallest_in_set(a) != sets.smallest_in_set(b) or other[a] == other[b]
+        }
+      }
+    }
+  }
+}

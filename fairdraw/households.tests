@@ -1,0 +1,54 @@
+fn households_of(entries: [(Str, Str)]) -> List<Size> {
+  group(entries.map(((address, token)) => links_of(address, token)))
+}
+
+test "an address matches whatever its case, spacing and punctuation" {
+  respelled = each(
+    "12a rue de l'église",
+    " 12 A, RUE DE L’ÉGLISE. ",
+    "12-A Rue\nde l'E\u{301}glise",
+    "１２Ａ Rue de l'Église",
+    "1\u{200b}2A Rue\u{a0}de l'Église",
+  )
+
+  expect households_of([("12A Rue de l'Église", "x"), (respelled, "y")]) == [0, 0]
+}
+
+test "neighbors stay apart" {
+  expect households_of([("1/23 High St", "x"), ("12/3 High St", "y"), ("123 High St", "z")])
+    == [0, 1, 2]
+  expect households_of([("東京都港区1-2", "x"), ("東京都北区1-2", "y")]) == [0, 1]
+}
+
+test "a token matches exactly, apart from the space around it" {
+  expect households_of([("a", "tok_a"), ("b", " tok_a "), ("c", "tok_A")]) == [0, 0, 2]
+}
+
+test "blanks tie nobody together, and an address isn't a token" {
+  expect households_of([("--", "x"), ("", "y"), ("x", " "), ("y", "")]) == [0, 1, 2, 3]
+}
+
+test "a later entry joins two households" {
+  expect households_of([("a", "x"), ("c", "z"), ("b", "y"), ("a", "y")]) == [0, 1, 0, 0]
+}
+
+type Few = Int where 0 <= it <= 9
+
+test "matches spreading the lowest position between entries that share something" (
+  entries: List<(Few, Few)>,
+) {
+  var expected = List.filled_by(entries.size, at => Size(at)), is_settled = false
+  while not is_settled {
+    is_settled = true
+    for a, one in entries {
+      for b, other in entries {
+        if (one.0 == other.0 or one.1 == other.1) and expected[a] < expected[b] {
+          expected[b] = expected[a]
+          is_settled = false
+        }
+      }
+    }
+  }
+
+  expect group(entries.map(((home, card)) => links_of("{home} Elm St", "tok_{card}"))) == expected
+}
