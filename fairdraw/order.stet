@@ -1,0 +1,44 @@
+// Draws the order in which entries are served. It uses only hashes and whole numbers, so anyone can
+// repeat it. Changing what's hashed would change the winners of draws that were already announced.
+import sha256
+
+// The release's number is hashed too, so that a seed that's reused doesn't favor the same people.
+pub data Lottery { seed: Text, number: Int }
+
+// Returns the entries' positions in the order drawn. Households go by their lowest tickets, and the
+// entries of each stay together. `household_of` names a household by the position of its first
+// entry.
+pub fn Lottery.order(self, ids: [Text], household_of: [Size], weights: [Int]) -> List<Int> {
+  require household_of.size == ids.size and weights.size == ids.size
+
+  // Every entry has exactly one place.
+  claim is_permutation(result, range_list(0, ids.size))
+
+  var lowest_tickets = Map<Size, u64>(), keys = List<(u64, Size, u64)>()
+  for entry, household in household_of {
+    lowest = lowest_tickets.get_or_insert_by(
+      household,
+      () => @lowest_ticket(ids[household], weights[household]),
+    )
+    keys.push((lowest, household, @ticket("entry:{ids[entry]}")))
+  }
+
+  var order = List.filled_by(ids.size, entry => entry)
+  prove order == range_list(0, ids.size)
+  order.sort_by(entry => keys[entry])
+  order
+}
+
+// A household holds one ticket for each unit of weight. Any ticket is as likely as another to be
+// the lowest, so a household's chance of coming next is its share of the weight that's left.
+fn Lottery.lowest_ticket(self, name: Str, weight: Int) -> u64 {
+  require weight >= 1
+
+  var lowest = u64.max_value()
+  for n in 1..=weight { lowest = min(lowest, @ticket("household:{n}:{name}")) }
+  lowest
+}
+
+fn Lottery.ticket(self, label: Str) -> u64 {
+  sha256.hmac_bytes(@seed, "{@number}:{label}").be64(0) else panic("a hash has 32 bytes")
+}
