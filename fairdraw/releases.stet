@@ -1,0 +1,121 @@
+// What a shop supplies for one release, and the checks on it.
+import json { Json }
+import ./history { PastRelease }
+import ./households { Link }
+
+pub data Variant is Json { size: Text, color: Text }
+pub data Stock { size: Text, color: Text, quantity: Size }
+
+// A request for one item. Its first choice is the one that it wants most.
+pub data Entry { id: Text, address: Text, payment_token: Text, choices: List<Variant> }
+
+pub type Limit = Int where it >= 1, "must be at least 1"
+pub type Seed = Text where not it.is_blank(), "can't be blank"
+
+pub data Release is Json {
+  number: Int,  // A later release has a higher number.
+  seed: Seed,
+  stock: List<Stock>,
+  entries: List<Entry>,
+  household_limit: Limit = 1,
+  recent_releases: Size = 5,  // This many past releases count toward a weight.
+}
+
+// A mistake in the shop's own data, which stops the draw.
+pub type Problem =
+  | repeated_entry(Text)
+  | repeated_variant(Variant)
+  | repeated_release(Int)
+  | release_not_past(Int)
+
+// A fault in one entry, which keeps only that entry from an offer.
+pub table Fault     | message: Str {
+  no_address        | "no address"
+  no_payment_token  | "no payment token"
+  no_stocked_choice | "none of its choices was stocked"
+}
+
+Variant is Shown {
+  fn text(self) -> Text { "{@size} {@color}" }
+}
+
+Problem is Shown {
+  fn text(self) -> Text {
+    match self {
+      :repeated_entry(id) => "two entries have the id {id}"
+      :repeated_variant(variant) => "the stock lists {variant} twice"
+      :repeated_release(number) => "past release {number} is given twice"
+      :release_not_past(number) => "past release {number} doesn't come before this one"
+    }
+  }
+}
+
+pub fn Stock.variant(self) -> Variant { Variant { size: @size, color: @color } }
+
+pub fn Entry.links(self) -> List<Link> { households.links_of(@address, @payment_token) }
+
+// An entry that could never have won is ineligible, so that it can't be used to collect losses.
+pub fn Entry.fault(self, stock: Map<Variant, Size>) -> Fault? {
+  links = @links()
+  if not links.any(link => link is :address(_)) { return :no_address }
+  if not links.any(link => link is :payment_token(_)) { return :no_payment_token }
+  if not @choices.any(choice => quantity_of(stock, choice) > 0) { return :no_stocked_choice }
+  none
+}
+
+pub fn quantity_of(items: Map<Variant, Size>, variant: Variant) -> Size {
+  items.get(variant) else 0
+}
+
+pub fn stock_by_variant(stock: [Stock]) -> Map<Variant, Size> {
+  claim if succeeds {
+    every variant: Variant {
+      quantity_of(result, variant) == listed_quantity(stock, variant)
+    }
+  }
+
+  var quantities = Map<Variant, Size>()
+  for at, line in stock {
+    invariant every variant: Variant {
+      quantity_of(quantities, variant) == listed_quantity(stock[..at], variant)
+    }
+
+    if quantities.has(line.variant()) { fail Problem.repeated_variant(line.variant()) }
+    quantities[line.variant()] = line.quantity
+  }
+
+  quantities
+}
+
+pub spec fn listed_quantity(stock: [Stock], variant: Variant) -> Int {
+  stock.sum(line => if line.size == variant.size and line.color == variant.color {
+    line.quantity
+  } else {
+    0
+  })
+}
+
+// The rest of the draw sees only this order, and never the one that the entries came in.
+pub fn sorted_by_id(entries: [Entry]) -> List<Entry> {
+  claim if succeeds { is_permutation(result, entries) }
+  claim if succeeds {
+    every at in 1..result.size { result[at - 1].id < result[at].id }
+  }
+
+  var sorted = copy entries
+  sorted.sort_with((a, b) => a.id < b.id)
+  for at in 1..sorted.size {
+    if sorted[at - 1].id == sorted[at].id { fail Problem.repeated_entry(sorted[at].id) }
+  }
+
+  sorted
+}
+
+// A release that was given twice would count its losses twice.
+pub fn check_past(past: [PastRelease], number: Int) {
+  var seen = Set<Int>()
+  for release in past {
+    if release.number >= number { fail Problem.release_not_past(release.number) }
+    if not seen.add(release.number) { fail Problem.repeated_release(release.number) }
+  }
+}
