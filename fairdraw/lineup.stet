@@ -1,0 +1,180 @@
+// The entries in their drawn order, and how items are offered down it.
+import ./releases { Entry, Fault, Limit, Variant, quantity_of }
+
+pub type Status =
+  | ineligible(Fault)
+  | waiting
+  | at_household_limit  // Only results have this. A lineup leaves such an entry `waiting`.
+  | offered(Variant)
+  | paid(Variant)
+  | unpaid(Variant)
+
+// A household is named by the id of one of its entries.
+pub data Place { entry: Entry, household: Text, weight: Int, status: Status }
+
+// Returns what the entry was offered, whatever became of that offer.
+pub fn Status.offer(self) -> Variant? {
+  match self {
+    :offered(variant) | :paid(variant) | :unpaid(variant) => variant
+    :ineligible(_) | :waiting | :at_household_limit => none
+  }
+}
+
+pub spec fn Status.had_offer(self) -> Bool { self is :offered(_) | :paid(_) | :unpaid(_) }
+
+pub spec fn Status.holds(self, variant: Variant) -> Bool {
+  self is :offered(item) | :paid(item) and item == variant
+}
+
+// The number of offers of a variant that are open or paid.
+pub spec fn held(places: [Place], variant: Variant) -> Int {
+  places.count(place => place.status.holds(variant))
+}
+
+// The number of offers that a household has ever had.
+pub spec fn offers_to(places: [Place], household: Text) -> Int {
+  places.count(place => place.household == household and place.status.had_offer())
+}
+
+pub type Lineup {
+  pub readonly places: List<Place>,
+  pub readonly limit: Limit,
+  offer_counts: Map<Text, Int> = Map(),
+}
+  // No household gets more offers than the limit.
+  claim every household: Text { offers_to(@places, household) <= @limit }
+  // Nobody is offered a variant that they didn't choose.
+  claim every place in @places {
+    if place.status.offer() is some(variant) { place.entry.choices.has(variant) }
+  }
+  claim every household: Text {
+    offers_to(@places, household) == (@offer_counts.get(household) else 0)
+  }
+
+pub fn Lineup.new(take places: List<Place>, limit: Limit) -> Lineup {
+  require places.all(place => place.status is :waiting | :ineligible(_))
+
+  Lineup { places, limit }
+}
+
+pub fn Lineup.has_room(self, household: Text) -> Bool {
+  claim result == (offers_to(@places, household) < @limit)
+
+  (@offer_counts.get(household) else 0) < @limit
+}
+
+// The entry at this place would be offered the variant, if one were free.
+pub spec fn Lineup.would_take(self, at: Int, variant: Variant) -> Bool {
+  0 <= at < @places.size
+    and @places[at].status is :waiting
+    and @places[at].entry.choices.has(variant)
+    and offers_to(@places, @places[at].household) < @limit
+}
+
+// Nothing has changed, except that some who were waiting now have offers.
+pub spec fn only_adds_offers(before: Lineup, after: Lineup) -> Bool {
+  after.limit == before.limit
+    and after.places.size == before.places.size
+    and every at, was in before.places {
+      after.places[at].entry == was.entry
+        and after.places[at].household == was.household
+        and after.places[at].weight == was.weight
+        and (after.places[at].status == was.status
+          or (was.status is :waiting and after.places[at].status is :offered(_)))
+    }
+}
+
+// No new offer is of a variant that someone earlier in the order is still waiting to take.
+pub spec fn skips_nobody(before: Lineup, after: Lineup) -> Bool {
+  every at, place in after.places {
+    if place.status is :offered(variant) and before.places.get(at)?.status != place.status {
+      every earlier in 0..at { not after.would_take(earlier, variant) }
+    }
+  }
+}
+
+// Goes down the order from the top, and offers each waiting entry its best choice of these items.
+pub fn Lineup.hand_out(edit self, items: Map<Variant, Size>) {
+  claim only_adds_offers(old self, self)
+  claim every variant: Variant {
+    held(@places, variant) <= held(old @places, variant) + quantity_of(items, variant)
+  }
+
+  claim skips_nobody(old self, self)
+
+  // An item is left over only if nobody can take it.
+  claim every variant: Variant {
+    every at in 0..@places.size {
+      if @would_take(at, variant) {
+        (old self).would_take(at, variant)
+          and held(@places, variant) == held(old @places, variant) + quantity_of(items, variant)
+      }
+    }
+  }
+
+  var left = copy items
+  for at in 0..@places.size {
+    invariant only_adds_offers(old self, self)
+    invariant skips_nobody(old self, self)
+    invariant every household: Text {
+      offers_to(@places, household) >= offers_to(old @places, household)
+    }
+
+    invariant every variant: Variant {
+      held(@places, variant) + quantity_of(left, variant)
+        == held(old @places, variant) + quantity_of(items, variant)
+    }
+
+    invariant every variant: Variant {
+      every done in 0..at {
+        if @would_take(done, variant) { quantity_of(left, variant) == 0 }
+      }
+    }
+
+    if left.is_empty() { return }
+    variant = @best_offer(at, left) else continue
+    take_one(edit left, variant)
+    @offer(at, variant)
+  }
+}
+
+fn Lineup.best_offer(self, at: Size, items: Map<Variant, Size>) -> Variant? {
+  require at < @places.size
+  claim if result is some(variant) { @would_take(at, variant) and quantity_of(items, variant) > 0 }
+  claim if result is none {
+    every variant: Variant {
+      if @would_take(at, variant) { quantity_of(items, variant) == 0 }
+    }
+  }
+
+  place = @places[at]
+  if place.status is not :waiting { return none }
+  best = try place.entry.choices.first_where(choice => quantity_of(items, choice) > 0)
+  if @has_room(place.household) { best } else { none }
+}
+
+fn take_one(edit items: Map<Variant, Size>, variant: Variant) {
+  require quantity_of(items, variant) > 0
+  claim every other: Variant {
+    quantity_of(items, other) == quantity_of(old items, other) - Int(other == variant)
+  }
+
+  if items[variant] == 1 { _ = items.swap_remove(variant) } else { items[variant] -= 1 }
+}
+
+fn Lineup.offer(edit self, at: Size, variant: Variant) {
+  proved require @would_take(at, variant)
+  claim @limit == old @limit
+  claim @places
+    == (old @places).with_item_at(at, Place { ..(old @places)[at], status: :offered(variant) })
+  claim every other: Variant {
+    held(@places, other) == held(old @places, other) + Int(other == variant)
+  }
+
+  claim every household: Text {
+    offers_to(@places, household) >= offers_to(old @places, household)
+  }
+
+  @places[at].status = :offered(variant)
+  @offer_counts.increment(@places[at].household)
+}
