@@ -52,7 +52,7 @@ pub type Lineup {
   }
 
 pub fn Lineup.new(take places: List<Place>, limit: Limit) -> Lineup {
-  require places.all(place => place.status is :waiting | :ineligible(_))
+  proved require places.all(place => place.status is :waiting | :ineligible(_))
 
   Lineup { places, limit }
 }

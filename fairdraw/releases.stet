@@ -50,12 +50,12 @@ Problem is Shown {
   }
 }
 
-pub fn Stock.variant(self) -> Variant { Variant { size: @size, color: @color } }
+fn Stock.variant(self) -> Variant { Variant { size: @size, color: @color } }
 
-pub fn Entry.links(self) -> List<Link> { households.links_of(@address, @payment_token) }
+internal fn Entry.links(self) -> List<Link> { households.links_of(@address, @payment_token) }
 
 // An entry that could never have won is ineligible, so that it can't be used to collect losses.
-pub fn Entry.fault(self, stock: Map<Variant, Size>) -> Fault? {
+internal fn Entry.fault(self, stock: Map<Variant, Size>) -> Fault? {
   links = @links()
   if not links.any(link => link is :address(_)) { return :no_address }
   if not links.any(link => link is :payment_token(_)) { return :no_payment_token }

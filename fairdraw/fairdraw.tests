@@ -1,0 +1,64 @@
+fn red(size: Str) -> Variant { Variant { size, color: "red" } }
+
+// An entry with an address and a token of its own.
+fn entry_of(id: Str, sizes: Str) -> Entry {
+  Entry { id, address: "{id} St", payment_token: "tok_{id}", choices: sizes.words().map(red) }
+}
+
+fn release_of(stock: [(Str, Size)], entries: List<Entry>) -> Release {
+  Release {
+    number: 10,
+    seed: "seed",
+    stock: stock.map(((size, quantity)) => Stock { size, color: "red", quantity }),
+    entries,
+  }
+}
+
+fn Draw.statuses(self) -> List<Status> { @results().map(row => row.status) }
+
+test "a release may have no entries, and any amount of stock" {
+  expect Draw(release_of([], []), []).results().is_empty()
+  expect Draw(release_of([("M", 1 << 56)], [entry_of("a", "M")]), []).statuses()
+    == [:offered(red("M"))]
+}
+
+test "first choices go first, then second choices, and the rest wait" {
+  release = release_of([("M", 1), ("L", 1)], ["a", "b", "c"].map(id => entry_of(id, "L M")))
+  expect Draw(release, []).statuses() == [:offered(red("L")), :offered(red("M")), :waiting]
+}
+
+test "a household's spare entry is told of the limit, though stock is left" {
+  entries = [entry_of("a", "M"), Entry { ..entry_of("b", "M"), address: "A ST." }]
+  draw = Draw(release_of([("M", 2)], entries), [])
+  expect draw.statuses() == [:offered(red("M")), :at_household_limit]
+  expect draw.results().all(row => row.household == "a")
+}
+
+test "a faulty entry gets a result, and no offer" {
+  release = release_of([("M", 1)], [Entry { ..entry_of("a", "M"), address: "" }])
+  expect Draw(release, []).statuses() == [:ineligible(:no_address)]
+}
+
+test "a mistake in the shop's data stops the draw" {
+  expect Draw(release_of([], [entry_of("a", "M"), entry_of("a", "L")]), []) fails :repeated_entry(
+    "a"
+  )
+  expect Draw(release_of([("M", 1), ("M", 2)], []), []) fails :repeated_variant(_)
+  expect Draw(release_of([], []), [
+    PastRelease { number: 10, results: [] },
+  ]) fails :release_not_past(10)
+}
+
+test "three losses beat a newcomer's five entries four times out of five" {
+  lost = PastResult { address: "loyal St", payment_token: "tok_loyal", outcome: :lost }
+  past = [7, 8, 9].map(number => PastRelease { number, results: [lost] })
+  var entries = List.filled_by(5, n => Entry { ..entry_of("new{n}", "M"), payment_token: "one" })
+  entries.push(entry_of("loyal", "M"))
+  var wins = 0
+  for seed in 0..1000 {
+    draw = Draw(Release { ..release_of([("M", 1)], entries), seed: "{seed}" }, past)
+    if draw.results()[0].id == "loyal" { wins += 1 }
+  }
+
+  expect 762 <= wins <= 838  // That's three standard deviations.
+}
