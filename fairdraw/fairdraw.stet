@@ -27,7 +27,19 @@ pub type Outcome = history.Outcome
 // A household is named by the lowest of its entries' ids.
 pub data EntryResult is Json { id: Text, household: Text, weight: Int, status: Status }
 
-pub type Draw { number: Int, stock: Map<Variant, Size>, line: Lineup }
+// Why news of a payment was refused. Each case holds the entry's id.
+pub type Refusal = unknown_entry(Text) | no_open_offer(Text)
+
+Refusal is Shown {
+  fn text(self) -> Text {
+    match self {
+      :unknown_entry(id) => "no entry has the id {id}"
+      :no_open_offer(id) => "entry {id} has no open offer"
+    }
+  }
+}
+
+pub type Draw { number: Int, stock: Map<Variant, Size>, line: Lineup, positions: Map<Text, Size> }
   // No variant has more offers open or paid than were stocked.
   claim every variant: Variant { held(@line.places, variant) <= quantity_of(@stock, variant) }
   // Nobody waits for a variant that's still on the shelf.
@@ -38,6 +50,20 @@ pub type Draw { number: Int, stock: Map<Variant, Size>, line: Lineup }
       }
     }
   }
+  // The order, the households and the limits never change, and nobody loses what they've paid for.
+  claim every method {
+    identical(@stock, old @stock) and keeps_promises(old @line, @line)
+  }
+
+spec fn keeps_promises(before: Lineup, after: Lineup) -> Bool {
+  after.limit == before.limit
+    and after.places.size == before.places.size
+    and every at, was in before.places {
+      after.places[at].entry == was.entry
+        and after.places[at].household == was.household
+        and (was.status is not :paid(_) or after.places[at].status == was.status)
+    }
+}
 
 // Draws the order, and makes the first offers. Past releases may come in any order.
 pub fn Draw.new(release: Release, past: [PastRelease]) -> Draw fails Problem {
@@ -64,9 +90,10 @@ pub fn Draw.new(release: Release, past: [PastRelease]) -> Draw fails Problem {
     Lottery { seed: release.seed, number: release.number },
   )
 
+  positions = positions_by_id(places)
   var line = Lineup(places, release.household_limit)
   line.hand_out(stock)
-  Draw { number: release.number, stock, line }
+  Draw { number: release.number, stock, line, positions }
 }
 
 // Entries that share an address or a payment token count against the same household's limit.
@@ -106,6 +133,56 @@ fn drawn_places(
   prove range_list(0, entries.size).map(at => entries[at]) == entries
   proof permutation_map(drawn, range_list(0, entries.size), at => entries[at])
   places
+}
+
+fn positions_by_id(places: [Place]) -> Map<Text, Size> {
+  var positions = Map<Text, Size>()
+  for at, place in places { positions[place.entry.id] = at }
+  positions
+}
+
+// Records that an entry has paid for its open offer.
+pub fn Draw.mark_paid(edit self, id: Str) fails Refusal {
+  claim if fails { identical(self, old self) }
+
+  _ = @line.close(@open_offer_of(id), is_paid: true)
+}
+
+// Withdraws these unpaid offers together, and offers their items down the drawn order. An id that's
+// repeated counts once.
+pub fn Draw.pass_on(edit self, unpaid: [Text]) fails Refusal {
+  claim if fails { identical(self, old self) }
+  claim lineup.skips_nobody(old @line, @line)
+
+  lapsed = unpaid.map(id => @open_offer_of(id))
+  var freed = Map<Variant, Size>()
+  for at in lapsed {
+    invariant keeps_promises(old @line, @line)
+    invariant every each, place in @line.places {
+      place.status is :unpaid(_) or place.status == (old @line).places[each].status
+    }
+
+    invariant every household: Text {
+      lineup.offers_to(@line.places, household) == lineup.offers_to(old @line.places, household)
+    }
+
+    invariant every variant: Variant {
+      held(@line.places, variant) + quantity_of(freed, variant) == held(old @line.places, variant)
+    }
+
+    if @line.places[at].status is :unpaid(_) { continue }
+    variant = @line.close(at, is_paid: false)
+    freed[variant] = quantity_of(freed, variant) + 1
+  }
+
+  @line.hand_out(freed)
+}
+
+// Returns the position of an entry, which has to have an open offer.
+fn Draw.open_offer_of(self, id: Str) -> Size {
+  at = @positions.get(id) else fail Refusal.unknown_entry(id)
+  if @line.places[at].status is not :offered(_) { fail Refusal.no_open_offer(id) }
+  at
 }
 
 // Returns a result for every entry, in the order drawn.

@@ -62,3 +62,47 @@ test "three losses beat a newcomer's five entries four times out of five" {
 
   expect 762 <= wins <= 838  // That's three standard deviations.
 }
+
+// Four entries that all want M and then L, with one of each in stock. The ids are in drawn order.
+fn four_in_line() -> (Draw, List<Text>) {
+  entries = ["a", "b", "c", "d"].map(id => entry_of(id, "M L"))
+  draw = Draw(release_of([("M", 1), ("L", 1)], entries), [])
+  (draw, draw.results().map(row => row.id))
+}
+
+test "an unpaid offer passes down the order until nobody is left" {
+  var (draw, ids) = four_in_line()
+  draw.mark_paid(ids[1])
+  draw.pass_on([ids[0]])
+  expect draw.statuses() == [:unpaid(red("M")), :paid(red("L")), :offered(red("M")), :waiting]
+  draw.pass_on([ids[2]])
+  draw.pass_on([ids[3]])
+  expect draw.statuses()
+    == [:unpaid(red("M")), :paid(red("L")), :unpaid(red("M")), :unpaid(red("M"))]
+}
+
+test "of offers that lapse together, the next in line gets the one it prefers" {
+  var (draw, ids) = four_in_line()
+  (first, second) = each((0, 1), (1, 0))
+  draw.pass_on([ids[first], ids[second]])
+  expect draw.statuses()[2..] == [:offered(red("M")), :offered(red("L"))]
+}
+
+test "an id that's repeated frees one item" {
+  var (draw, ids) = four_in_line()
+  draw.pass_on([ids[0], ids[0]])
+  expect draw.statuses()[2..] == [:offered(red("M")), :waiting]
+}
+
+test "only an open offer can be paid or passed on" {
+  var (draw, ids) = four_in_line()
+  draw.mark_paid(ids[0])
+  draw.pass_on([ids[1]])
+  before = draw.results()
+  id = ids[each(0, 1, 3)]
+  expect draw.mark_paid(id) fails :no_open_offer(_)
+  expect draw.pass_on([ids[2], id]) fails :no_open_offer(_)
+  expect draw.mark_paid("nobody") fails :unknown_entry("nobody")
+  expect draw.pass_on([ids[2], "nobody"]) fails :unknown_entry("nobody")
+  expect draw.results() == before
+}
