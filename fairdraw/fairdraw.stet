@@ -208,6 +208,25 @@ pub fn Draw.results(self) -> List<EntryResult> {
   })
 }
 
+// Returns what later draws need to know of this one. Call it once the last offer has been made.
+pub fn Draw.record(self) -> PastRelease {
+  results = @line.places.map(place => PastResult {
+    address: place.entry.address,
+    payment_token: place.entry.payment_token,
+    outcome: outcome_of(place.status),
+  })
+
+  PastRelease { number: @number, results }
+}
+
+fn outcome_of(status: Status) -> Outcome {
+  match status {
+    :ineligible(_) => :ineligible
+    :waiting | :at_household_limit => :lost
+    :offered(_) | :paid(_) | :unpaid(_) => :offered
+  }
+}
+
 // The same seed gives the same draw, however the entries are ordered.
 pub proof fn entry_order_is_ignored(release: Release, shuffled: List<Entry>, past: [PastRelease]) {
   require is_permutation(shuffled, release.entries)

@@ -106,3 +106,18 @@ test "only an open offer can be paid or passed on" {
   expect draw.pass_on([ids[2], "nobody"]) fails :unknown_entry("nobody")
   expect draw.results() == before
 }
+
+test "a draw's record gives more weight next time only to those who never had an offer" {
+  var (draw, ids) = four_in_line()
+  draw.mark_paid(ids[0])
+  draw.pass_on([ids[1]])
+  next = Release { ..release_of([("M", 1)], ids.map(id => entry_of(id, "M"))), number: 11 }
+  for row in Draw(next, [draw.record()]).results() {
+    expect row.weight == if row.id == ids[3] { 2 } else { 1 }
+  }
+}
+
+test "asking for what was never stocked isn't a loss" {
+  record = Draw(release_of([("M", 1)], [entry_of("a", "XXL")]), []).record()
+  expect record.results.map(past => past.outcome) == [:ineligible]
+}
