@@ -1,0 +1,198 @@
+// Compares whole draws with a slow, plain model that calls none of the library's code.
+import fairdraw {
+  Draw, Entry, EntryResult, Outcome, PastRelease, PastResult, Release, Status, Stock, Variant,
+}
+import random
+import sha256
+
+data Person { address: Text, token: Text }
+
+fn shares(a: Person, b: Person) -> Bool {
+  (a.address != "" and a.address == b.address) or (a.token != "" and a.token == b.token)
+}
+
+fn housemates(people: [Person], start: Int) -> List<Int> {
+  var found: List<Int> = [start]
+  for _ in people {
+    for at, person in people {
+      if found.any(known => shares(people[known], person)) { _ = found.push_unique(at) }
+    }
+  }
+
+  found
+}
+
+fn losses_of(person: Person, past: [PastRelease], count: Size) -> Int {
+  var losses = 0
+  oldest_first = past.sorted_by(release => release.number)
+  for release in oldest_first.last_items(count) {
+    people = release.results.map(row => Person { address: row.address, token: row.payment_token })
+    var outcomes = List<Outcome>()
+    for at, other in people {
+      if shares(person, other) {
+        outcomes += housemates(people, at).map(mate => release.results[mate].outcome)
+      }
+    }
+
+    if outcomes.has(:offered) { losses = 0 } else if outcomes.has(:lost) { losses += 1 }
+  }
+
+  losses
+}
+
+fn ticket(release: Release, label: Str) -> u64 {
+  sha256.hmac_bytes(release.seed, "{release.number}:{label}").be64(0) else panic("it has 32 bytes")
+}
+
+fn stocked(release: Release, variant: Variant) -> Int {
+  release.stock
+    .filter(line => line.size == variant.size and line.color == variant.color)
+    .sum(line => line.quantity)
+}
+
+fn first_status(release: Release, entry: Entry) -> Status {
+  if entry.address == "" { return :ineligible(:no_address) }
+  if entry.payment_token == "" { return :ineligible(:no_payment_token) }
+  if entry.choices.all(choice => stocked(release, choice) == 0) {
+    return :ineligible(:no_stocked_choice)
+  }
+
+  :waiting
+}
+
+fn model_order(release: Release, past: [PastRelease]) -> List<EntryResult> {
+  people =
+    release.entries.map(entry => Person { address: entry.address, token: entry.payment_token })
+  var rows = List<EntryResult>()
+  for at, entry in release.entries {
+    mates = housemates(people, at)
+    rows.push(EntryResult {
+      id: entry.id,
+      household: mates.map(mate => release.entries[mate].id).sorted()[0],
+      weight: 1
+        + mates.map(mate => losses_of(people[mate], past, release.recent_releases)).sorted()[0],
+      status: first_status(release, entry),
+    })
+  }
+
+  rows.sorted_by(row => {
+    tickets = List.filled_by(row.weight, n => ticket(release, "household:{n + 1}:{row.household}"))
+    (tickets.sorted()[0], ticket(release, "entry:{row.id}"))
+  })
+}
+
+fn is_full(rows: [EntryResult], household: Str, release: Release) -> Bool {
+  offers = rows.count(
+    row => row.household == household and row.status is :offered(_) | :paid(_) | :unpaid(_)
+  )
+  offers == release.household_limit
+}
+
+// Counts the whole stock again for every choice of every entry.
+fn make_offers(edit rows: List<EntryResult>, release: Release) {
+  for at in 0..rows.size {
+    entry = release.entries.first_where(each => each.id == rows[at].id) else panic("it was entered")
+    for choice in entry.choices {
+      gone = rows.count(row => row.status == :offered(choice) or row.status == :paid(choice))
+      can_buy = rows[at].status is :waiting and not is_full(rows, rows[at].household, release)
+      if can_buy and gone < stocked(release, choice) { rows[at].status = :offered(choice) }
+    }
+  }
+
+  for at in 0..rows.size {
+    if rows[at].status is :waiting and is_full(rows, rows[at].household, release) {
+      rows[at].status = :at_household_limit
+    }
+  }
+}
+
+// The stock never lists the last of these.
+const variants: List<Variant> = [
+  Variant { size: "M", color: "red" },
+  Variant { size: "L", color: "red" },
+  Variant { size: "M", color: "blue" },
+  Variant { size: "L", color: "blue" },
+]
+
+// There are few names, so that entries often share one. Now and then it's blank.
+fn any_name(edit rng: random.Rng) -> Text {
+  n = rng.below(16)
+  if n == 0 { "" } else { "n{n}" }
+}
+
+fn any_release(edit rng: random.Rng) -> Release {
+  Release {
+    number: 10,
+    seed: "s{rng.below(1000)}",
+    stock: variants[..3].map(each => Stock {
+      size: each.size,
+      color: each.color,
+      quantity: rng.below(3),
+    }),
+    entries: List.filled_by(rng.below(15), n => Entry {
+      id: "e{n}",
+      address: any_name(edit rng),
+      payment_token: any_name(edit rng),
+      choices: List.filled_by(rng.below(5), _ => variants[rng.below(4)]),
+    }),
+    household_limit: 1 + rng.below(3),
+    recent_releases: rng.below(5),
+  }
+}
+
+fn any_past(edit rng: random.Rng) -> List<PastRelease> {
+  outcomes: List<Outcome> = [:offered, :ineligible, :lost, :lost, :lost, :lost]
+  List.filled_by(rng.below(5), number => PastRelease {
+    number,
+    results: List.filled_by(rng.below(10), _ => PastResult {
+      address: any_name(edit rng),
+      payment_token: any_name(edit rng),
+      outcome: outcomes[rng.below(6)],
+    }),
+  })
+}
+
+test "a draw of shuffled input matches the model after every round of payments" (world: u32) {
+  var rng = random.new(world)
+  var release = any_release(edit rng), past = any_past(edit rng)
+  var rows = model_order(release, past)
+  make_offers(edit rows, release)
+
+  rng.shuffle(edit release.entries)
+  rng.shuffle(edit release.stock)
+  rng.shuffle(edit past)
+  var draw = Draw(release, past)
+  expect draw.results() == rows
+
+  while rows.any(row => row.status is :offered(_)) {
+    var unpaid = List<Text>()
+    for edit row in rows {
+      :offered(variant) = copy row.status else continue
+      match rng.below(4) {
+        0 => {}
+        1 => {
+          draw.mark_paid(row.id)
+          row.status = :paid(variant)
+        }
+        else => {
+          unpaid.push(row.id)
+          row.status = :unpaid(variant)
+        }
+      }
+    }
+
+    rng.shuffle(edit unpaid)
+    draw.pass_on(unpaid)
+    make_offers(edit rows, release)
+    expect draw.results() == rows
+  }
+}
+
+test "adding entries to a release raises nobody's weight" (world: u32) {
+  var rng = random.new(world)
+  many = any_release(edit rng)
+  past = any_past(edit rng)
+  few = Release { ..many, entries: many.entries.filter(_ => rng.below(2) == 0) }
+  weights = Map.of(Draw(many, past).results(), row => (row.id, row.weight))
+  for row in Draw(few, past).results() { expect weights[row.id] <= row.weight }
+}
