@@ -1,0 +1,37 @@
+#!/bin/sh
+# Runs the built program, $PROGRAM, on a large release. Set ENTRIES to try another size.
+set -eu
+entries=${ENTRIES:-100000}
+
+# Half of the entries are a reseller's, in one long chain: each shares its address with one
+# neighbor and its card with the other. The rest are households of one.
+awk -v n="$entries" 'BEGIN {
+  printf "{\"number\": 1, \"seed\": \"large\", \"household_limit\": 2, \"stock\": ["
+  for (v = 0; v < 20; v++)
+    printf "%s{\"size\": \"%d\", \"color\": \"red\", \"quantity\": 100}", v ? "," : "", v
+  print "], \"entries\": ["
+  for (i = 0; i < n; i++) {
+    home = i < n / 2 ? int(i / 2) : i
+    card = i < n / 2 ? int((i + 1) / 2) : i
+    printf "%s{\"id\": \"e%d\", \"address\": \"%d Elm St\", ", i ? "," : "", i, home
+    printf "\"payment_token\": \"tok_%d\", \"choices\": [", card
+    for (c = 0; c < 3; c++)
+      printf "%s{\"size\": \"%d\", \"color\": \"red\"}", c ? "," : "", (i + c) % 20
+    print "]}"
+  }
+  print "]}"
+}' > first.json
+
+"$PROGRAM" first.json --print record > past.json
+sed '1s/"number": 1/"number": 2/' first.json > second.json
+"$PROGRAM" second.json --past past.json > results
+
+# Checks how many rows of the table meet an awk condition.
+expect_rows() {
+  count=$(awk "NR > 1 && ($2) { n++ } END { print n + 0 }" results)
+  [ "$count" -eq "$1" ] || { echo "expected $1 rows with $2, but got $count"; exit 1; }
+}
+
+expect_rows "$entries" 1
+expect_rows $((entries / 2)) '$3 == "e0"'
+expect_rows 2000 '$5 == "offered"'
