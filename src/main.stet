@@ -1,4 +1,4 @@
-// fairdraw RELEASE [--past FILE]... [--print table|json|record]
+// fairdraw RELEASE [--past FILE]... [--payments FILE] [--print table|json|record]
 //
 // It saves nothing. Each run works the draw out again from the files that it's given.
 import cli
@@ -12,12 +12,16 @@ import ./report
 data Options {
   release: cli.File,
   past: List<cli.File>,    // a past release's record; give one for each
+  payments: cli.File?,     // who has paid and who hasn't, in every round so far
   print: Output = :table,  // the results, or the record that later draws take as --past
 }
 
 Options is cli.Cli { release as "RELEASE", print as "--print" }
 
 type Output = table | json | record
+
+// The ids of the entries that paid, and of those whose time to pay ran out.
+data Round is Json { paid: List<Text> = [], unpaid: List<Text> = [] }
 
 data BadInput { message: Text }
 
@@ -32,7 +36,20 @@ fn read_json<T: Json + Owned>(file: cli.File) -> T {
 fn run_draw(options: Options) -> Draw {
   release = read_json<Release>(options.release)
   past = options.past.map(file => read_json<PastRelease>(file))
-  Draw(release, past) catch problem { fail BadInput { message: "{problem}" } }
+  var draw = Draw(release, past) catch problem { fail BadInput { message: "{problem}" } }
+  if options.payments is some(file) { replay(edit draw, read_json<List<Round>>(file)) }
+  draw
+}
+
+fn replay(edit draw: Draw, rounds: [Round]) {
+  for at, round in rounds {
+    {
+      for id in round.paid { draw.mark_paid(id) }
+      draw.pass_on(round.unpaid)
+    } catch refusal {
+      fail BadInput { message: "payments, round {at + 1}: {refusal}" }
+    }
+  }
 }
 
 fn render(draw: Draw, output: Output) -> Text {

@@ -35,6 +35,40 @@ test "the example's first offers" with scenarios {
   })
 }
 
+test "each round's unpaid offers pass down the order" with scenarios {
+  expected = """
+    place  entry  household  weight  result
+        1  cy     cy              1  offered M moss
+        2  bo2    bo              1  didn't pay for M moss
+        3  bo     bo              1  at the household limit
+        4  bo3    bo              1  at the household limit
+        5  ann    ann             2  paid for L rust
+        6  dee    dee             2  didn't pay for M moss
+        7  flo    flo             1  ineligible: none of its choices was stocked
+        8  eli    eli             1  offered M moss
+    """
+
+  with_example(() => {
+    write_file("rounds", `[{"paid": ["ann"], "unpaid": ["bo2"]}, {}, {"unpaid": ["dee"]}]`)
+    expect run_command("release --past past --payments rounds")
+      == CommandResult { stdout: "{expected}\n" }
+  })
+}
+
+test "a round can only settle offers that were open when it began" with scenarios {
+  (rounds, message) = each(
+    (`[{"paid": ["zed"]}]`, "round 1: no entry has the id zed"),
+    (`[{"paid": ["cy"], "unpaid": ["cy"]}]`, "round 1: entry cy has no open offer"),
+    (`[{"paid": ["dee"], "unpaid": ["cy"]}]`, "round 1: entry dee has no open offer"),
+    (`[{"unpaid": ["cy"]}, {"paid": ["cy"]}]`, "round 2: entry cy has no open offer"),
+  )
+
+  with_example(() => {
+    write_file("rounds", rounds)
+    expect run_command("release --past past --payments rounds") == refusal("payments, {message}")
+  })
+}
+
 test "the JSON has every result, and no address or token" with scenarios {
   with_example(() => {
     output = run_command("release --past past --print json").stdout

@@ -35,3 +35,11 @@ expect_rows() {
 expect_rows "$entries" 1
 expect_rows $((entries / 2)) '$3 == "e0"'
 expect_rows 2000 '$5 == "offered"'
+
+# Every winner fails to pay, each in a round of their own.
+awk 'BEGIN { print "[" }
+  $5 == "offered" { printf "%s{\"unpaid\": [\"%s\"]}\n", n++ ? "," : "", $2 }
+  END { print "]" }' results > payments.json
+"$PROGRAM" second.json --past past.json --payments payments.json > results
+expect_rows 2000 '$6 == "pay"'
+expect_rows 2000 '$5 == "offered"'

@@ -1,0 +1,4 @@
+[
+  {"paid": ["ann"], "unpaid": ["bo2"]},
+  {"paid": ["cy"]}
+]
