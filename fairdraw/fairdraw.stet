@@ -81,6 +81,15 @@ pub fn Draw.new(release: Release, past: [PastRelease]) -> Draw fails Problem {
 
   claim if succeeds { merges_duplicates(result.line.places) }
 
+  // The first offers skip nobody.
+  claim if succeeds {
+    every at, place in result.line.places {
+      if place.status is :offered(variant) {
+        every earlier in 0..at { not result.line.would_take(earlier, variant) }
+      }
+    }
+  }
+
   releases.check_past(past, release.number)
   stock = releases.stock_by_variant(release.stock)
   places = drawn_places(
@@ -188,7 +197,19 @@ fn Draw.open_offer_of(self, id: Str) -> Size {
 // Returns a result for every entry, in the order drawn.
 pub fn Draw.results(self) -> List<EntryResult> {
   claim result.size == @line.places.size
-  claim every at, place in @line.places { result[at].id == place.entry.id }
+  claim every at, place in @line.places {
+    result[at].id == place.entry.id and result[at].household == place.household
+  }
+
+  claim every at, place in @line.places {
+    if place.status is :waiting and lineup.offers_to(@line.places, place.household) == @line.limit {
+      result[at].status is :at_household_limit
+    } else {
+      result[at].status == place.status
+    }
+  }
+
+  // What the caller sees keeps to the choices, the stock and the limit.
   claim every at, place in @line.places {
     if result[at].status.offer() is some(variant) { place.entry.choices.has(variant) }
   }
