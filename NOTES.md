@@ -3,6 +3,7 @@
 ## Open questions
 - **Whose losses count when a household's entries have different pasts?** The entry with the fewest. Counting the most, or all of them, would let a household gain weight by adding an entry on an unlucky friend's card, which the spec forbids. The price is that an extra entry can lower a household's weight, even one that a stranger makes with its address.
 - **Does an unpaid offer use up the household limit?** Yes. If it didn't, a household with many entries could hold one item after another without paying.
+- **How alike must two addresses be?** They may differ only in case, spacing, punctuation and Unicode form. "St" and "Street" differ, since guessing could merge strangers, so the shop should supply addresses as its address checker writes them.
 
 ## Rules that always hold
 1. The shop never has more offers open or paid for a size and color than it has in stock.
@@ -12,3 +13,16 @@
 5. The same seed gives the same winners, however the entries are ordered.
 6. Nobody is skipped: stock, and each unpaid offer, goes to the first in the drawn order who can take it.
 7. Every entry gets exactly one result.
+
+## Other rules
+- A gap between two digits counts in an address, so "1/23" and "12/3" differ. So do accents.
+- Payment tokens match exactly, apart from space at either end. Ids, sizes and colors match exactly.
+- A blank address or token ties nobody together.
+- An ineligible entry still belongs to its household, and has a place in the order.
+- A choice that the stock doesn't list is skipped, like one that's sold out.
+- A household's entries are served one after another, in an order drawn from the seed. So with a limit of 2, it may take two items before the next household has a turn.
+- An entry gets at most one offer, ever. It isn't moved up if a better choice is freed later.
+- An item that nobody can take stays unsold.
+- Only an open offer can be paid or passed on, so a late or repeated payment is refused. An id that's repeated in one list of unpaid offers counts once.
+- A past release is one loss for a household that had an eligible entry and no offer. Sitting one out neither adds a loss nor clears one.
+- The draw is refused if an entry's id, a stock line's variant or a past release's number is repeated, or if a past release's number isn't below this one's. A blank seed and a limit of 0 are refused too, and the command refuses a JSON field that it doesn't know.

@@ -9,14 +9,12 @@ import ./lineup { Lineup, Place, held }
 import ./order { Lottery }
 import ./releases { quantity_of }
 
-pub type Limit = releases.Limit
-
-pub type Seed = releases.Seed
-
 pub type Release = releases.Release
 pub type Stock = releases.Stock
 pub type Entry = releases.Entry
 pub type Variant = releases.Variant
+pub type Limit = releases.Limit
+pub type Seed = releases.Seed
 pub type Problem = releases.Problem
 pub type Fault = releases.Fault
 pub type Status = lineup.Status
