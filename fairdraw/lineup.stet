@@ -1,4 +1,5 @@
 // The entries in their drawn order, and how items are offered down it.
+import json { Json }
 import ./releases { Entry, Fault, Limit, Variant, quantity_of }
 
 pub type Status =
@@ -8,6 +9,21 @@ pub type Status =
   | offered(Variant)
   | paid(Variant)
   | unpaid(Variant)
+
+Status is Json
+
+Status is Shown {
+  fn text(self) -> Text {
+    match self {
+      :ineligible(fault) => "ineligible: {fault.message}"
+      :waiting => "waiting"
+      :at_household_limit => "at the household limit"
+      :offered(variant) => "offered {variant}"
+      :paid(variant) => "paid for {variant}"
+      :unpaid(variant) => "didn't pay for {variant}"
+    }
+  }
+}
 
 // A household is named by the id of one of its entries.
 pub data Place { entry: Entry, household: Text, weight: Int, status: Status }

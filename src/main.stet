@@ -2,11 +2,11 @@
 //
 // It saves nothing. Each run works the draw out again from the files that it's given.
 import cli
-import fairdraw { Draw, PastRelease, Release }
+import fairdraw { Draw, EntryResult, PastRelease, Release }
 import io
 import json { Json }
 import system
-import ./report
+import unicode
 
 // Draws the buyers for a limited release. RELEASE is a JSON file with its stock, entries and seed.
 data Options {
@@ -54,10 +54,19 @@ fn replay(edit draw: Draw, rounds: [Round]) {
 
 fn render(draw: Draw, output: Output) -> Text {
   match output {
-    :table => report.results_table(draw.results())
+    :table => results_table(draw.results())
     :json => json.pretty(json.encode(draw.results())) + "\n"
     :record => json.pretty(json.encode(draw.record())) + "\n"
   }
+}
+
+fn results_table(results: [EntryResult]) -> Text {
+  var rows: List<List<Text>> = [["place", "entry", "household", "weight", "result"]]
+  for at, row in results {
+    rows.push(["{at + 1}", row.id, row.household, "{row.weight}", "{row.status}"])
+  }
+
+  unicode.format_table(rows, [:right, :left, :left, :right])
 }
 
 fn main() -> u8 {
