@@ -88,6 +88,20 @@ pub fn Draw.new(release: Release, past: [PastRelease]) -> Draw fails Problem {
     }
   }
 
+  // Each is the entry's best choice that was left: all of any better one went to those before it.
+  claim if succeeds {
+    every at, place in result.line.places {
+      every better: Variant {
+        if place.status is :offered(variant) and place.entry.prefers(better, variant) {
+          held(result.line.places, better) == quantity_of(result.stock, better)
+            and every later in at..result.line.places.size {
+              not result.line.places[later].status.holds(better)
+            }
+        }
+      }
+    }
+  }
+
   releases.check_past(past, release.number)
   stock = releases.stock_by_variant(release.stock)
   places = drawn_places(
@@ -160,6 +174,16 @@ pub fn Draw.mark_paid(edit self, id: Str) fails Refusal {
 pub fn Draw.pass_on(edit self, unpaid: [Text]) fails Refusal {
   claim if fails { identical(self, old self) }
   claim lineup.skips_nobody(old @line, @line)
+
+  // Each new offer is the entry's best choice that was left.
+  claim lineup.serves_best_first(old @line, @line)
+  claim every better: Variant {
+    every at in 0..@line.places.size {
+      if lineup.missed_out(old @line, @line, at, better) {
+        held(@line.places, better) == quantity_of(@stock, better)
+      }
+    }
+  }
 
   lapsed = unpaid.map(id => @open_offer_of(id))
   var freed = Map<Variant, Size>()

@@ -109,6 +109,23 @@ pub spec fn skips_nobody(before: Lineup, after: Lineup) -> Bool {
   }
 }
 
+// The entry at this place has a new offer, of something that it wanted less than `better`.
+pub spec fn missed_out(before: Lineup, after: Lineup, at: Int, better: Variant) -> Bool {
+  before.places.get(at)?.status is some(:waiting)
+    and after.places.get(at) is some(place)
+    and place.status is :offered(variant)
+    and place.entry.prefers(better, variant)
+}
+
+// No new offer is of a variant that someone earlier in the order would rather have had.
+pub spec fn serves_best_first(before: Lineup, after: Lineup) -> Bool {
+  every at, place in after.places {
+    if place.status is :offered(variant) and before.places.get(at)?.status != place.status {
+      every earlier in 0..at { not missed_out(before, after, earlier, variant) }
+    }
+  }
+}
+
 // Goes down the order from the top, and offers each waiting entry its best choice of these items.
 pub fn Lineup.hand_out(edit self, items: Map<Variant, Size>) {
   claim only_adds_offers(old self, self)
@@ -117,6 +134,17 @@ pub fn Lineup.hand_out(edit self, items: Map<Variant, Size>) {
   }
 
   claim skips_nobody(old self, self)
+  claim serves_best_first(old self, self)
+
+  // An entry gets a lesser choice only if its better ones have run out.
+  claim every better: Variant {
+    every at in 0..@places.size {
+      if missed_out(old self, self, at, better) {
+        (old self).would_take(at, better)
+          and held(@places, better) == held(old @places, better) + quantity_of(items, better)
+      }
+    }
+  }
 
   // An item is left over only if nobody can take it.
   claim every variant: Variant {
@@ -144,6 +172,16 @@ pub fn Lineup.hand_out(edit self, items: Map<Variant, Size>) {
     invariant every variant: Variant {
       every done in 0..at {
         if @would_take(done, variant) { quantity_of(left, variant) == 0 }
+      }
+    }
+
+    invariant every later in at..@places.size { @places[later] == (old @places)[later] }
+    invariant serves_best_first(old self, self)
+    invariant every better: Variant {
+      every done in 0..at {
+        if missed_out(old self, self, done, better) {
+          (old self).would_take(done, better) and quantity_of(left, better) == 0
+        }
       }
     }
 
@@ -180,6 +218,12 @@ pub fn Lineup.close(edit self, at: Size, is_paid: Bool) -> Variant {
 fn Lineup.best_offer(self, at: Size, items: Map<Variant, Size>) -> Variant? {
   require at < @places.size
   claim if result is some(variant) { @would_take(at, variant) and quantity_of(items, variant) > 0 }
+  claim if result is some(variant) {
+    every better: Variant {
+      if @places[at].entry.prefers(better, variant) { quantity_of(items, better) == 0 }
+    }
+  }
+
   claim if result is none {
     every variant: Variant {
       if @would_take(at, variant) { quantity_of(items, variant) == 0 }

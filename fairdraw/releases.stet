@@ -54,6 +54,11 @@ fn Stock.variant(self) -> Variant { Variant { size: @size, color: @color } }
 
 internal fn Entry.links(self) -> List<Link> { households.links_of(@address, @payment_token) }
 
+// The entry chose `better`, and named it before it ever named `variant`.
+internal spec fn Entry.prefers(self, better: Variant, variant: Variant) -> Bool {
+  any rank, choice in @choices { choice == better and not @choices[..rank + 1].has(variant) }
+}
+
 // An entry that could never have won is ineligible, so that it can't be used to collect losses.
 internal fn Entry.fault(self, stock: Map<Variant, Size>) -> Fault? {
   links = @links()
