@@ -48,9 +48,11 @@ pub type Draw { number: Int, stock: Map<Variant, Size>, line: Lineup, positions:
       }
     }
   }
-  // The order, the households and the limits never change, and nobody loses what they've paid for.
+  // An id finds its own entry, and no other.
+  claim is_indexed(@line.places, @positions)
+  // The order, the households, the weights and the limits never change, and no offer is undone.
   claim every method {
-    identical(@stock, old @stock) and keeps_promises(old @line, @line)
+    @number == old @number and identical(@stock, old @stock) and keeps_promises(old @line, @line)
   }
 
 spec fn keeps_promises(before: Lineup, after: Lineup) -> Bool {
@@ -59,8 +61,27 @@ spec fn keeps_promises(before: Lineup, after: Lineup) -> Bool {
     and every at, was in before.places {
       after.places[at].entry == was.entry
         and after.places[at].household == was.household
-        and (was.status is not :paid(_) or after.places[at].status == was.status)
+        and after.places[at].weight == was.weight
+        and can_become(was.status, after.places[at].status)
     }
+}
+
+// An unpaid offer has to stay on the books, since the household limit counts it.
+spec fn can_become(was: Status, now: Status) -> Bool {
+  match was {
+    :waiting => now is :waiting | :offered(_)
+    :offered(variant) => now.offer() == variant
+    :paid(_) | :unpaid(_) | :ineligible(_) | :at_household_limit => now == was
+  }
+}
+
+spec fn is_indexed(places: [Place], positions: Map<Text, Size>) -> Bool {
+  (every at, place in places { positions.get(place.entry.id) == at })
+    and every id, at in positions { at < places.size and places[at].entry.id == id }
+}
+
+spec fn has_open_offer(places: [Place], id: Str) -> Bool {
+  any place in places { place.entry.id == id and place.status is :offered(_) }
 }
 
 // Draws the order, and makes the first offers. Past releases may come in any order.
@@ -104,13 +125,13 @@ pub fn Draw.new(release: Release, past: [PastRelease]) -> Draw fails Problem {
 
   releases.check_past(past, release.number)
   stock = releases.stock_by_variant(release.stock)
-  places = drawn_places(
-    releases.sorted_by_id(release.entries),
-    stock,
-    History(past, release.recent_releases),
-    Lottery { seed: release.seed, number: release.number },
-  )
+  entries = releases.sorted_by_id(release.entries)
+  places = drawn_places(entries, stock, History(past, release.recent_releases), Lottery {
+    seed: release.seed,
+    number: release.number,
+  })
 
+  proof permutation_distinct(places.map(place => place.entry), entries, entry => entry.id)
   positions = positions_by_id(places)
   var line = Lineup(places, release.household_limit)
   line.hand_out(stock)
@@ -157,14 +178,34 @@ fn drawn_places(
 }
 
 fn positions_by_id(places: [Place]) -> Map<Text, Size> {
+  proved require places.all_distinct(place => place.entry.id)
+  claim is_indexed(places, result)
+
   var positions = Map<Text, Size>()
-  for at, place in places { positions[place.entry.id] = at }
+  for at, place in places {
+    invariant is_indexed(places[..at], positions)
+
+    positions[place.entry.id] = at
+  }
+
   positions
 }
 
 // Records that an entry has paid for its open offer.
 pub fn Draw.mark_paid(edit self, id: Str) fails Refusal {
+  claim succeeds == has_open_offer(old @line.places, id)
   claim if fails { identical(self, old self) }
+
+  // That offer becomes paid, and nothing else changes.
+  claim if succeeds {
+    every at, was in old @line.places {
+      if was.entry.id == id {
+        was.status is :offered(variant) and @line.places[at].status == :paid(variant)
+      } else {
+        @line.places[at] == was
+      }
+    }
+  }
 
   _ = @line.close(@open_offer_of(id), is_paid: true)
 }
@@ -172,7 +213,21 @@ pub fn Draw.mark_paid(edit self, id: Str) fails Refusal {
 // Withdraws these unpaid offers together, and offers their items down the drawn order. An id that's
 // repeated counts once.
 pub fn Draw.pass_on(edit self, unpaid: [Text]) fails Refusal {
+  claim succeeds == every id in unpaid { has_open_offer(old @line.places, id) }
   claim if fails { identical(self, old self) }
+
+  // Those offers become unpaid, and the only other change is that some who were waiting get offers.
+  claim if succeeds {
+    every at, was in old @line.places {
+      if unpaid.has(was.entry.id) {
+        was.status is :offered(variant) and @line.places[at].status == :unpaid(variant)
+      } else {
+        @line.places[at] == was
+          or (was.status is :waiting and @line.places[at].status is :offered(_))
+      }
+    }
+  }
+
   claim lineup.skips_nobody(old @line, @line)
 
   // Each new offer is the entry's best choice that was left.
@@ -187,10 +242,14 @@ pub fn Draw.pass_on(edit self, unpaid: [Text]) fails Refusal {
 
   lapsed = unpaid.map(id => @open_offer_of(id))
   var freed = Map<Variant, Size>()
-  for at in lapsed {
+  for done, at in lapsed {
     invariant keeps_promises(old @line, @line)
     invariant every each, place in @line.places {
-      place.status is :unpaid(_) or place.status == (old @line).places[each].status
+      if lapsed[..done].has(each) {
+        place.status is :unpaid(_)
+      } else {
+        place.status == (old @line).places[each].status
+      }
     }
 
     invariant every household: Text {
@@ -211,6 +270,11 @@ pub fn Draw.pass_on(edit self, unpaid: [Text]) fails Refusal {
 
 // Returns the position of an entry, which has to have an open offer.
 fn Draw.open_offer_of(self, id: Str) -> Size {
+  claim succeeds == has_open_offer(@line.places, id)
+  claim if succeeds {
+    @line.places.get(result) is some(place) and place.entry.id == id and place.status is :offered(_)
+  }
+
   at = @positions.get(id) else fail Refusal.unknown_entry(id)
   if @line.places[at].status is not :offered(_) { fail Refusal.no_open_offer(id) }
   at
@@ -220,7 +284,9 @@ fn Draw.open_offer_of(self, id: Str) -> Size {
 pub fn Draw.results(self) -> List<EntryResult> {
   claim result.size == @line.places.size
   claim every at, place in @line.places {
-    result[at].id == place.entry.id and result[at].household == place.household
+    result[at].id == place.entry.id
+      and result[at].household == place.household
+      and result[at].weight == place.weight
   }
 
   claim every at, place in @line.places {

@@ -102,7 +102,10 @@ pub spec fn listed_quantity(stock: [Stock], variant: Variant) -> Int {
 
 // The rest of the draw sees only this order, and never the one that the entries came in.
 pub fn sorted_by_id(entries: [Entry]) -> List<Entry> {
-  claim if succeeds { is_permutation(result, entries) }
+  claim if succeeds {
+    is_permutation(result, entries) and result.all_distinct(entry => entry.id)
+  }
+
   claim if succeeds {
     every at in 1..result.size { result[at - 1].id < result[at].id }
   }
