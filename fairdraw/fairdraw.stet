@@ -86,6 +86,8 @@ spec fn has_open_offer(places: [Place], id: Str) -> Bool {
 
 // Draws the order, and makes the first offers. Past releases may come in any order.
 pub fn Draw.new(release: Release, past: [PastRelease]) -> Draw fails Problem {
+  claim succeeds == is_valid(release, past)
+
   // The draw keeps to the shop's own stock, limit and entries.
   claim if succeeds {
     every variant: Variant {
@@ -136,6 +138,13 @@ pub fn Draw.new(release: Release, past: [PastRelease]) -> Draw fails Problem {
   var line = Lineup(places, release.household_limit)
   line.hand_out(stock)
   Draw { number: release.number, stock, line, positions }
+}
+
+spec fn is_valid(release: Release, past: [PastRelease]) -> Bool {
+  release.entries.all_distinct(entry => entry.id)
+    and release.stock.all_distinct(line => (line.size, line.color))
+    and past.all_distinct(earlier => earlier.number)
+    and past.all(earlier => earlier.number < release.number)
 }
 
 // Entries that share an address or a payment token count against the same household's limit.
@@ -336,14 +345,16 @@ fn outcome_of(status: Status) -> Outcome {
   }
 }
 
-// The same seed gives the same draw, however the entries are ordered.
+// However the entries are ordered, a release is still accepted, and its seed gives the same draw.
 pub proof fn entry_order_is_ignored(release: Release, shuffled: List<Entry>, past: [PastRelease]) {
   require is_permutation(shuffled, release.entries)
+  claim is_valid(Release { ..release, entries: shuffled }, past) == is_valid(release, past)
   claim if Draw(release, past) returns one
       and Draw(Release { ..release, entries: shuffled }, past) returns other {
     identical(one, other)
   }
 
+  permutation_distinct(shuffled, release.entries, entry => entry.id)
   if releases.sorted_by_id(release.entries) returns one
       and releases.sorted_by_id(shuffled) returns other {
     permutation_sorted(one, other, (a, b) => a.id < b.id)

@@ -73,6 +73,7 @@ pub fn quantity_of(items: Map<Variant, Size>, variant: Variant) -> Size {
 }
 
 pub fn stock_by_variant(stock: [Stock]) -> Map<Variant, Size> {
+  claim succeeds == stock.all_distinct(line => (line.size, line.color))
   claim if succeeds {
     every variant: Variant {
       quantity_of(result, variant) == listed_quantity(stock, variant)
@@ -83,6 +84,12 @@ pub fn stock_by_variant(stock: [Stock]) -> Map<Variant, Size> {
   for at, line in stock {
     invariant every variant: Variant {
       quantity_of(quantities, variant) == listed_quantity(stock[..at], variant)
+    }
+
+    invariant stock[..at].all_distinct(each => (each.size, each.color))
+    invariant every variant: Variant {
+      quantities.has(variant)
+        == stock[..at].any(each => each.size == variant.size and each.color == variant.color)
     }
 
     if quantities.has(line.variant()) { fail Problem.repeated_variant(line.variant()) }
@@ -102,6 +109,7 @@ pub spec fn listed_quantity(stock: [Stock], variant: Variant) -> Int {
 
 // The rest of the draw sees only this order, and never the one that the entries came in.
 pub fn sorted_by_id(entries: [Entry]) -> List<Entry> {
+  claim succeeds == entries.all_distinct(entry => entry.id)
   claim if succeeds {
     is_permutation(result, entries) and result.all_distinct(entry => entry.id)
   }
@@ -112,6 +120,7 @@ pub fn sorted_by_id(entries: [Entry]) -> List<Entry> {
 
   var sorted = copy entries
   sorted.sort_with((a, b) => a.id < b.id)
+  proof permutation_distinct(sorted, entries, entry => entry.id)
   for at in 1..sorted.size {
     if sorted[at - 1].id == sorted[at].id { fail Problem.repeated_entry(sorted[at].id) }
   }
@@ -121,8 +130,16 @@ pub fn sorted_by_id(entries: [Entry]) -> List<Entry> {
 
 // A release that was given twice would count its losses twice.
 pub fn check_past(past: [PastRelease], number: Int) {
+  claim succeeds
+    == (past.all_distinct(release => release.number)
+      and past.all(release => release.number < number))
+
   var seen = Set<Int>()
-  for release in past {
+  for at, release in past {
+    invariant past[..at].all_distinct(each => each.number)
+    invariant every each in past[..at] { each.number < number and seen.has(each.number) }
+    invariant every known in seen { past[..at].any(each => each.number == known) }
+
     if release.number >= number { fail Problem.release_not_past(release.number) }
     if not seen.add(release.number) { fail Problem.repeated_release(release.number) }
   }
