@@ -102,28 +102,8 @@ pub fn Draw.new(release: Release, past: [PastRelease]) -> Draw fails Problem {
 
   claim if succeeds { merges_duplicates(result.line.places) }
 
-  // The first offers skip nobody.
-  claim if succeeds {
-    every at, place in result.line.places {
-      if place.status is :offered(variant) {
-        every earlier in 0..at { not result.line.would_take(earlier, variant) }
-      }
-    }
-  }
-
-  // Each is the entry's best choice that was left: all of any better one went to those before it.
-  claim if succeeds {
-    every at, place in result.line.places {
-      every better: Variant {
-        if place.status is :offered(variant) and place.entry.prefers(better, variant) {
-          held(result.line.places, better) == quantity_of(result.stock, better)
-            and every later in at..result.line.places.size {
-              not result.line.places[later].status.holds(better)
-            }
-        }
-      }
-    }
-  }
+  claim if succeeds { judges_eligibility(result.line.places, result.stock) }
+  claim if succeeds { starts_fairly(result.line, result.stock) }
 
   releases.check_past(past, release.number)
   stock = releases.stock_by_variant(release.stock)
@@ -135,8 +115,7 @@ pub fn Draw.new(release: Release, past: [PastRelease]) -> Draw fails Problem {
 
   proof permutation_distinct(places.map(place => place.entry), entries, entry => entry.id)
   positions = positions_by_id(places)
-  var line = Lineup(places, release.household_limit)
-  line.hand_out(stock)
+  line = first_offers(places, stock, release.household_limit)
   Draw { number: release.number, stock, line, positions }
 }
 
@@ -158,6 +137,56 @@ spec fn merges_duplicates(places: [Place]) -> Bool {
   }
 }
 
+// An entry is turned away only for a fault that it has, and takes part only if it has none.
+spec fn judges_eligibility(places: [Place], stock: Map<Variant, Size>) -> Bool {
+  opaque
+  every place in places {
+    match place.status {
+      :ineligible(fault) => place.entry.has_fault(fault, stock)
+      :waiting | :offered(_) => every fault: Fault { not place.entry.has_fault(fault, stock) }
+      :paid(_) | :unpaid(_) | :at_household_limit => false
+    }
+  }
+}
+
+// The first offers skip nobody, and each is the entry's best choice that was left: all of any
+// better one went to those before it.
+spec fn starts_fairly(line: Lineup, stock: Map<Variant, Size>) -> Bool {
+  opaque
+  every at, place in line.places {
+    if place.status is :offered(variant) {
+      (every earlier in 0..at { not line.would_take(earlier, variant) }) and every better: Variant {
+        if place.entry.prefers(better, variant) {
+          held(line.places, better) == quantity_of(stock, better)
+            and every later in at..line.places.size { not line.places[later].status.holds(better) }
+        }
+      }
+    }
+  }
+}
+
+fn first_offers(take places: List<Place>, stock: Map<Variant, Size>, limit: Limit) -> Lineup {
+  proved require places.all(place => place.status is :waiting | :ineligible(_))
+  claim if judges_eligibility(old places, stock) { judges_eligibility(result.places, stock) }
+  claim starts_fairly(result, stock)
+  claim result.places.map(place => place.entry) == (old places).map(place => place.entry)
+  claim result.places.map(place => place.household) == (old places).map(place => place.household)
+
+  var line = Lineup(places, limit)
+  spec before = line
+  line.hand_out(stock)
+  prove every variant: Variant { held(before.places, variant) == 0 }
+  prove every at, place in line.places {
+    every better: Variant {
+      if place.status is :offered(variant) and place.entry.prefers(better, variant) {
+        lineup.missed_out(before, line, at, better)
+      }
+    }
+  }
+
+  line
+}
+
 fn drawn_places(
   entries: [Entry],
   stock: Map<Variant, Size>,
@@ -166,6 +195,7 @@ fn drawn_places(
 ) -> List<Place> {
   claim is_permutation(result.map(place => place.entry), entries)
   claim result.all(place => place.status is :waiting | :ineligible(_))
+  claim judges_eligibility(result, stock)
   claim merges_duplicates(result)
 
   ids = entries.map(entry => entry.id)

@@ -8,6 +8,13 @@ pub type Link = address(Text) | payment_token(Text)
 // Returns an entry's links, each in a standard spelling. A blank one is left out, or it would tie
 // strangers together.
 pub fn links_of(address: Str, payment_token: Str) -> List<Link> {
+  claim every link: Link {
+    result.has(link) == match link {
+      :address(place) => is_address(address) and place == standard_address(address)
+      :payment_token(token) => is_token(payment_token) and token == unicode.trim(payment_token)
+    }
+  }
+
   place = standard_address(address)
   token = unicode.trim(payment_token)
   var links = List<Link>()
@@ -15,6 +22,9 @@ pub fn links_of(address: Str, payment_token: Str) -> List<Link> {
   if not token.is_empty() { links.push(:payment_token(token)) }
   links
 }
+
+pub spec fn is_address(address: Str) -> Bool { not standard_address(address).is_empty() }
+pub spec fn is_token(payment_token: Str) -> Bool { not unicode.trim(payment_token).is_empty() }
 
 // Drops case, spacing and punctuation. A gap between two digits is kept, since "1/23 High St" and
 // "12/3 High St" are different homes.

@@ -61,11 +61,25 @@ internal spec fn Entry.prefers(self, better: Variant, variant: Variant) -> Bool 
 
 // An entry that could never have won is ineligible, so that it can't be used to collect losses.
 internal fn Entry.fault(self, stock: Map<Variant, Size>) -> Fault? {
+  claim if result is some(fault) { @has_fault(fault, stock) }
+  claim if result is none {
+    every fault: Fault { not @has_fault(fault, stock) }
+  }
+
   links = @links()
   if not links.any(link => link is :address(_)) { return :no_address }
   if not links.any(link => link is :payment_token(_)) { return :no_payment_token }
   if not @choices.any(choice => quantity_of(stock, choice) > 0) { return :no_stocked_choice }
   none
+}
+
+internal spec fn Entry.has_fault(self, fault: Fault, stock: Map<Variant, Size>) -> Bool {
+  opaque
+  match fault {
+    :no_address => not households.is_address(@address)
+    :no_payment_token => not households.is_token(@payment_token)
+    :no_stocked_choice => every choice in @choices { quantity_of(stock, choice) == 0 }
+  }
 }
 
 pub fn quantity_of(items: Map<Variant, Size>, variant: Variant) -> Size {
