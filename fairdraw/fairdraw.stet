@@ -4,7 +4,7 @@ pub module
 
 import json { Json }
 import ./history { History }
-import ./households
+import ./households { Link, are_tied }
 import ./lineup { Lineup, Place, held }
 import ./order { Lottery }
 import ./releases { quantity_of }
@@ -101,6 +101,9 @@ pub fn Draw.new(release: Release, past: [PastRelease]) -> Draw fails Problem {
   }
 
   claim if succeeds { merges_duplicates(result.line.places) }
+  claim if succeeds {
+    is_grouped(entries_in(result.line.places), households_in(result.line.places))
+  }
 
   claim if succeeds { judges_eligibility(result.line.places, result.stock) }
   claim if succeeds { starts_fairly(result.line, result.stock) }
@@ -134,6 +137,18 @@ spec fn merges_duplicates(places: [Place]) -> Bool {
         if other.entry.links().has(link) { one.household == other.household }
       }
     }
+  }
+}
+
+spec fn entries_in(places: [Place]) -> [Entry] { places.map(place => place.entry) }
+spec fn households_in(places: [Place]) -> [Text] { places.map(place => place.household) }
+spec fn links_in(entries: [Entry]) -> [List<Link>] { entries.map(entry => entry.links()) }
+
+// Two entries are one household if shared addresses or tokens tie them together, and only then.
+spec fn is_grouped(entries: [Entry], names: [Text]) -> Bool {
+  opaque
+  names.size == entries.size and every a in 0..entries.size {
+    every b in 0..entries.size { (names[a] == names[b]) == are_tied(links_in(entries), a, b) }
   }
 }
 
@@ -193,10 +208,12 @@ fn drawn_places(
   recent: History,
   lottery: Lottery,
 ) -> List<Place> {
+  proved require entries.all_distinct(entry => entry.id)
   claim is_permutation(result.map(place => place.entry), entries)
   claim result.all(place => place.status is :waiting | :ineligible(_))
   claim judges_eligibility(result, stock)
   claim merges_duplicates(result)
+  claim is_grouped(entries_in(result), households_in(result))
 
   ids = entries.map(entry => entry.id)
   links = entries.map(entry => entry.links())
@@ -213,6 +230,15 @@ fn drawn_places(
   prove places.map(place => place.entry) == drawn.map(at => entries[at])
   prove range_list(0, entries.size).map(at => entries[at]) == entries
   proof permutation_map(drawn, range_list(0, entries.size), at => entries[at])
+  prove links_in(entries_in(places)) == drawn.map(at => links[at])
+  proof households.order_changes_no_tie(links, drawn)
+  prove every a in 0..places.size {
+    every b in 0..places.size {
+      (places[a].household == places[b].household)
+        == (household_of[drawn[a]] == household_of[drawn[b]])
+    }
+  }
+
   places
 }
 

@@ -61,6 +61,49 @@ pub spec fn keeps_together(links: [List<Link>], households: [Size]) -> Bool {
   }
 }
 
+// A chain of shared links leads from one entry to the other, so no grouping could part them.
+pub spec fn are_tied(links: [List<Link>], a: Int, b: Int) -> Bool {
+  opaque
+  0 <= a < links.size and 0 <= b < links.size and every other: List<Size> {
+    if keeps_together(links, other) { other[a] == other[b] }
+  }
+}
+
+// `many` has the entries of `few`, at these positions, and any others at all.
+pub proof fn extra_entries_break_no_tie(few: [List<Link>], many: [List<Link>], positions: [Int]) {
+  require positions.size == few.size
+  require every entry, at in positions { 0 <= at < many.size and many[at] == few[entry] }
+  require few.size <= 1 << 48
+  claim every a in 0..few.size {
+    every b in 0..few.size {
+      if are_tied(few, a, b) { are_tied(many, positions[a], positions[b]) }
+    }
+  }
+
+  prove every other: List<Size> {
+    if keeps_together(many, other) { keeps_together(few, positions.map(at => other[at])) }
+  }
+}
+
+pub proof fn order_changes_no_tie(links: [List<Link>], order: [Int]) {
+  require is_permutation(order, range_list(0, links.size))
+  require links.size <= 1 << 48
+  claim every a in 0..order.size {
+    every b in 0..order.size {
+      are_tied(order.map(at => links[at]), a, b) == are_tied(links, order[a], order[b])
+    }
+  }
+
+  permutation_has_same_items(order, range_list(0, links.size))
+  reordered = order.map(at => links[at])
+  back = range_list(0, links.size).map(at => order.find(at) else 0)
+  prove every at in 0..links.size { 0 <= back[at] < order.size and order[back[at]] == at }
+  permutation_distinct(order, range_list(0, links.size), at => at)
+  prove every a in 0..order.size { back[order[a]] == a }
+  extra_entries_break_no_tie(reordered, links, order)
+  extra_entries_break_no_tie(links, reordered, back)
+}
+
 // Takes each entry's links, and returns each entry's household, as the position of that household's
 // first entry. Entries that are tied only through others are one household too.
 pub fn group(links: [List<Link>]) -> List<Size> {
@@ -73,6 +116,10 @@ pub fn group(links: [List<Link>]) -> List<Size> {
         every b in 0..links.size { result[a] != result[b] or other[a] == other[b] }
       }
     }
+  }
+
+  claim every a in 0..links.size {
+    every b in 0..links.size { (result[a] == result[b]) == are_tied(links, a, b) }
   }
 
   holders = last_holders(links)
