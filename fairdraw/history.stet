@@ -1,6 +1,8 @@
 // Turns the results of past releases into each household's weight.
+part proofs/history
+
 import json { Json }
-import ./households { Link }
+import ./households { Link, are_tied }
 
 // An entry that had an offer is `offered`, whether or not it paid.
 pub type Outcome = ineligible | lost | offered
@@ -8,29 +10,122 @@ pub type Outcome = ineligible | lost | offered
 pub data PastResult { address: Text, payment_token: Text, outcome: Outcome }
 pub data PastRelease is Json { number: Int, results: List<PastResult> }
 
+pub spec fn links_in(results: [PastResult]) -> [List<Link>] {
+  results.map(past => households.links_of(past.address, past.payment_token))
+}
+
+// Some entry had this outcome, in the household that used this address or token.
+pub spec fn link_had(results: [PastResult], link: Link, outcome: Outcome) -> Bool {
+  opaque
+  any user in 0..results.size {
+    links_in(results)[user].has(link) and any mate in 0..results.size {
+      are_tied(links_in(results), user, mate) and results[mate].outcome == outcome
+    }
+  }
+}
+
+pub spec fn had(results: [PastResult], links: [Link], outcome: Outcome) -> Bool {
+  any link in links { link_had(results, link, outcome) }
+}
+
+// The release is one of the last `count`, these links lost it, and they had no offer then or since.
+pub spec fn is_loss(release: PastRelease, past: [PastRelease], count: Int, links: [Link]) -> Bool {
+  past.count(other => other.number > release.number) < count
+    and had(release.results, links, :lost)
+    and every other in past {
+      other.number < release.number or not had(other.results, links, :offered)
+    }
+}
+
+pub spec fn recent_losses(past: [PastRelease], count: Int, links: [Link]) -> Int {
+  opaque
+  past.count(release => is_loss(release, past, count, links))
+}
+
 // What happened to each link's household in the recent releases, newest first.
 pub type History { releases: List<Map<Link, Outcome>> }
 
+pub spec fn History.counted_losses(self, links: [Link]) -> Int {
+  opaque
+  range_list(0, @releases.size).count(age => @counts(age, links))
+}
+
 // Keeps the `count` releases with the highest numbers.
 pub fn History.new(past: [PastRelease], count: Size) -> History {
+  proved require past.all_distinct(release => release.number)
+  claim every links: List<Link> {
+    result.counted_losses(links) == recent_losses(past, count, links)
+  }
+
   var by_age = List.filled_by(past.size, at => at)
   by_age.sort_with((a, b) => past[a].number > past[b].number)
-  History { releases: by_age.first_items(count).map(at => outcomes_by_link(past[at].results)) }
+  history = History {
+    releases: by_age.first_items(count).map(at => outcomes_by_link(past[at].results)),
+  }
+
+  spec sorted = by_age.map(at => past[at])
+  prove is_permutation(by_age, range_list(0, past.size))
+  prove range_list(0, past.size).map(at => past[at]) == past
+  proof permutation_map(by_age, range_list(0, past.size), at => past[at])
+  proof permutation_distinct(sorted, past, release => release.number)
+  prove every links: List<Link> {
+    history.counted_losses(links) == recent_losses(past, count, links)
+  } by {
+    counts_recent_losses(history, sorted, count, links)
+    order_changes_no_loss(sorted, past, count, links)
+  }
+
+  history
 }
 
 // A release is won or lost by a household. So its entries are grouped again, or a winner's spare
 // entries would count as losses.
 fn outcomes_by_link(results: [PastResult]) -> Map<Link, Outcome> {
+  claim sums_up(result, results)
+
   links = results.map(past => households.links_of(past.address, past.payment_token))
   household_of = households.group(links)
   var by_household = List.filled(results.size, Outcome.ineligible)
   for entry, household in household_of {
+    invariant every each, outcome in by_household {
+      (outcome == :offered) == any_had(results[..entry], household_of, each, :offered)
+        and (outcome == :lost)
+          == (any_had(results[..entry], household_of, each, :lost) and outcome != :offered)
+    }
+
     by_household[household] = combined(by_household[household], results[entry].outcome)
   }
 
   var by_link = Map<Link, Outcome>()
   for entry, household in household_of {
-    for link in links[entry] { by_link[link] = by_household[household] }
+    invariant every done in 0..entry {
+      every link in links[done] { by_link.has(link) }
+    }
+
+    invariant every link, outcome in by_link {
+      any user in 0..links.size {
+        links[user].has(link)
+          and household_of[user] < by_household.size
+          and outcome == by_household[household_of[user]]
+      }
+    }
+
+    for at, link in links[entry] {
+      invariant every done in 0..entry {
+        every each in links[done] { by_link.has(each) }
+      }
+
+      invariant every each in links[entry][..at] { by_link.has(each) }
+      invariant every each, outcome in by_link {
+        any user in 0..links.size {
+          links[user].has(each)
+            and household_of[user] < by_household.size
+            and outcome == by_household[household_of[user]]
+        }
+      }
+
+      by_link[link] = by_household[household]
+    }
   }
 
   by_link
@@ -45,9 +140,19 @@ table combined(one: Outcome, other: Outcome) -> Outcome {
 
 // Counts the recent releases that an entry's links have lost since either last had an offer.
 pub fn History.losses(self, links: [Link]) -> Size {
+  claim result == @counted_losses(links)
+
   var losses: Size = 0
-  for outcomes in @releases {
-    if links.any(link => outcomes.get(link) == :offered) { break }
+  for age, outcomes in @releases {
+    invariant losses == range_list(0, age).count(newer => @counts(newer, links))
+    invariant every newer in 0..age { not shows(@releases[newer], links, :offered) }
+
+    if links.any(link => outcomes.get(link) == :offered) {
+      prove every older in age..@releases.size { not @counts(older, links) }
+      prove range_list(age, @releases.size).count(older => @counts(older, links)) == 0
+      break
+    }
+
     if links.any(link => outcomes.get(link) == :lost) { losses += 1 }
   }
 
