@@ -2,8 +2,10 @@
 
 pub module
 
+part proofs/fairdraw
+
 import json { Json }
-import ./history { History }
+import ./history { History, recent_losses }
 import ./households { Link, are_tied }
 import ./lineup { Lineup, Place, held }
 import ./order { Lottery }
@@ -105,17 +107,23 @@ pub fn Draw.new(release: Release, past: [PastRelease]) -> Draw fails Problem {
     is_grouped(entries_in(result.line.places), households_in(result.line.places))
   }
 
+  claim if succeeds {
+    is_weighted(
+      entries_in(result.line.places),
+      weights_in(result.line.places),
+      past,
+      release.recent_releases,
+    )
+  }
+
   claim if succeeds { judges_eligibility(result.line.places, result.stock) }
   claim if succeeds { starts_fairly(result.line, result.stock) }
 
   releases.check_past(past, release.number)
   stock = releases.stock_by_variant(release.stock)
   entries = releases.sorted_by_id(release.entries)
-  places = drawn_places(entries, stock, History(past, release.recent_releases), Lottery {
-    seed: release.seed,
-    number: release.number,
-  })
-
+  lottery = Lottery { seed: release.seed, number: release.number }
+  places = drawn_places(entries, stock, past, release.recent_releases, lottery)
   proof permutation_distinct(places.map(place => place.entry), entries, entry => entry.id)
   positions = positions_by_id(places)
   line = first_offers(places, stock, release.household_limit)
@@ -142,6 +150,7 @@ spec fn merges_duplicates(places: [Place]) -> Bool {
 
 spec fn entries_in(places: [Place]) -> [Entry] { places.map(place => place.entry) }
 spec fn households_in(places: [Place]) -> [Text] { places.map(place => place.household) }
+spec fn weights_in(places: [Place]) -> [Int] { places.map(place => place.weight) }
 spec fn links_in(entries: [Entry]) -> [List<Link>] { entries.map(entry => entry.links()) }
 
 // Two entries are one household if shared addresses or tokens tie them together, and only then.
@@ -149,6 +158,20 @@ spec fn is_grouped(entries: [Entry], names: [Text]) -> Bool {
   opaque
   names.size == entries.size and every a in 0..entries.size {
     every b in 0..entries.size { (names[a] == names[b]) == are_tied(links_in(entries), a, b) }
+  }
+}
+
+// A weight is 1, plus the fewest recent losses of any entry in the household.
+spec fn is_weighted(entries: [Entry], weights: [Int], past: [PastRelease], count: Int) -> Bool {
+  opaque
+  links = links_in(entries)
+  weights.size == entries.size and every a, weight in weights {
+    (every b in 0..links.size {
+      if are_tied(links, a, b) { weight <= 1 + recent_losses(past, count, links[b]) }
+    })
+      and any b in 0..links.size {
+        are_tied(links, a, b) and weight == 1 + recent_losses(past, count, links[b])
+      }
   }
 }
 
@@ -184,8 +207,9 @@ fn first_offers(take places: List<Place>, stock: Map<Variant, Size>, limit: Limi
   proved require places.all(place => place.status is :waiting | :ineligible(_))
   claim if judges_eligibility(old places, stock) { judges_eligibility(result.places, stock) }
   claim starts_fairly(result, stock)
-  claim result.places.map(place => place.entry) == (old places).map(place => place.entry)
-  claim result.places.map(place => place.household) == (old places).map(place => place.household)
+  claim entries_in(result.places) == entries_in(old places)
+  claim households_in(result.places) == households_in(old places)
+  claim weights_in(result.places) == weights_in(old places)
 
   var line = Lineup(places, limit)
   spec before = line
@@ -205,20 +229,23 @@ fn first_offers(take places: List<Place>, stock: Map<Variant, Size>, limit: Limi
 fn drawn_places(
   entries: [Entry],
   stock: Map<Variant, Size>,
-  recent: History,
+  past: [PastRelease],
+  recent_releases: Size,
   lottery: Lottery,
 ) -> List<Place> {
   proved require entries.all_distinct(entry => entry.id)
+  proved require past.all_distinct(release => release.number)
   claim is_permutation(result.map(place => place.entry), entries)
   claim result.all(place => place.status is :waiting | :ineligible(_))
   claim judges_eligibility(result, stock)
   claim merges_duplicates(result)
   claim is_grouped(entries_in(result), households_in(result))
+  claim is_weighted(entries_in(result), weights_in(result), past, recent_releases)
 
   ids = entries.map(entry => entry.id)
   links = entries.map(entry => entry.links())
   household_of = households.group(links)
-  weights = recent.weights(links, household_of)
+  weights = History(past, recent_releases).weights(links, household_of)
   drawn = lottery.order(ids, household_of, weights)
   places = drawn.map(at => Place {
     entry: entries[at],
@@ -232,6 +259,9 @@ fn drawn_places(
   proof permutation_map(drawn, range_list(0, entries.size), at => entries[at])
   prove links_in(entries_in(places)) == drawn.map(at => links[at])
   proof households.order_changes_no_tie(links, drawn)
+  prove weights_in(places) == drawn.map(at => weights[at])
+  prove is_weighted(entries, weights, past, recent_releases)
+  proof order_changes_no_weight(entries, weights, drawn, past, recent_releases)
   prove every a in 0..places.size {
     every b in 0..places.size {
       (places[a].household == places[b].household)
@@ -414,5 +444,30 @@ pub proof fn entry_order_is_ignored(release: Release, shuffled: List<Entry>, pas
   if releases.sorted_by_id(release.entries) returns one
       and releases.sorted_by_id(shuffled) returns other {
     permutation_sorted(one, other, (a, b) => a.id < b.id)
+  }
+}
+
+// `more` has the release's entries and any others at all, in any order. Nobody's result shows a
+// higher weight for them.
+pub proof fn extra_entries_never_add_weight(
+  release: Release,
+  more: List<Entry>,
+  past: [PastRelease],
+) {
+  require every entry in release.entries { more.has(entry) }
+  claim if Draw(release, past) returns few
+      and Draw(Release { ..release, entries: more }, past) returns many {
+    if few.results() returns before and many.results() returns after {
+      every was in before {
+        any now in after { now.id == was.id and now.weight <= was.weight }
+      }
+    }
+  }
+
+  if Draw(release, past) returns few
+      and Draw(Release { ..release, entries: more }, past) returns many {
+    permutation_has_same_items(entries_in(few.line.places), release.entries)
+    permutation_has_same_items(entries_in(many.line.places), more)
+    weights_only_fall(few.line.places, many.line.places, past, release.recent_releases)
   }
 }

@@ -1,0 +1,48 @@
+// Lemmas that carry what's known of each step over to a whole draw.
+part of fairdraw
+
+proof fn order_changes_no_weight(
+  entries: [Entry],
+  weights: [Int],
+  order: [Int],
+  past: [PastRelease],
+  count: Int,
+) {
+  require entries.size <= 1 << 48
+  require is_permutation(order, range_list(0, entries.size))
+  require is_weighted(entries, weights, past, count)
+  claim is_weighted(order.map(at => entries[at]), order.map(at => weights[at]), past, count)
+
+  permutation_has_same_items(order, range_list(0, entries.size))
+  links = links_in(entries)
+  moved = links_in(order.map(at => entries[at]))
+  prove moved == order.map(at => links[at])
+  households.order_changes_no_tie(links, order)
+  prove every a in 0..order.size {
+    every b in 0..links.size {
+      if are_tied(links, order[a], b) {
+        order.find(b) is some(at) and are_tied(moved, a, at) and moved[at] == links[b]
+      }
+    }
+  }
+}
+
+proof fn weights_only_fall(few: List<Place>, many: List<Place>, past: [PastRelease], count: Int) {
+  require few.size <= 1 << 48
+  require is_weighted(entries_in(few), weights_in(few), past, count)
+  require is_weighted(entries_in(many), weights_in(many), past, count)
+  require every entry in entries_in(few) { entries_in(many).has(entry) }
+  claim every was in few {
+    any now in many { now.entry == was.entry and now.weight <= was.weight }
+  }
+
+  // Extra entries can't split a household, so the entry that set its weight is still in it.
+  positions = entries_in(few).map(entry => entries_in(many).find(entry) else 0)
+  prove every a, at in positions { 0 <= at < many.size and many[at].entry == few[a].entry }
+  households.extra_entries_break_no_tie(
+    links_in(entries_in(few)),
+    links_in(entries_in(many)),
+    positions,
+  )
+  prove every a, at in positions { weights_in(many)[at] <= weights_in(few)[a] }
+}
