@@ -116,6 +116,13 @@ pub fn Draw.new(release: Release, past: [PastRelease]) -> Draw fails Problem {
     )
   }
 
+  claim if succeeds {
+    follows_tickets(households_in(result.line.places), weights_in(result.line.places), Lottery {
+      seed: release.seed,
+      number: release.number,
+    })
+  }
+
   claim if succeeds { judges_eligibility(result.line.places, result.stock) }
   claim if succeeds { starts_fairly(result.line, result.stock) }
 
@@ -124,9 +131,9 @@ pub fn Draw.new(release: Release, past: [PastRelease]) -> Draw fails Problem {
   entries = releases.sorted_by_id(release.entries)
   lottery = Lottery { seed: release.seed, number: release.number }
   places = drawn_places(entries, stock, past, release.recent_releases, lottery)
-  proof permutation_distinct(places.map(place => place.entry), entries, entry => entry.id)
-  positions = positions_by_id(places)
   line = first_offers(places, stock, release.household_limit)
+  proof permutation_distinct(entries_in(line.places), entries, entry => entry.id)
+  positions = positions_by_id(line.places)
   Draw { number: release.number, stock, line, positions }
 }
 
@@ -139,6 +146,7 @@ spec fn is_valid(release: Release, past: [PastRelease]) -> Bool {
 
 // Entries that share an address or a payment token count against the same household's limit.
 spec fn merges_duplicates(places: [Place]) -> Bool {
+  opaque
   every one in places {
     every other in places {
       every link in one.entry.links() {
@@ -175,6 +183,19 @@ spec fn is_weighted(entries: [Entry], weights: [Int], past: [PastRelease], count
   }
 }
 
+// Households go by their lowest tickets, and each holds as many as the weight that it's shown.
+spec fn follows_tickets(names: [Text], weights: [Int], lottery: Lottery) -> Bool {
+  opaque
+  weights.size == names.size
+    and weights.all(weight => weight >= 1)
+    and every later in 0..names.size {
+      every earlier in 0..later {
+        lottery.lowest_ticket(names[earlier], weights[earlier])
+          <= lottery.lowest_ticket(names[later], weights[later])
+      }
+    }
+}
+
 // An entry is turned away only for a fault that it has, and takes part only if it has none.
 spec fn judges_eligibility(places: [Place], stock: Map<Variant, Size>) -> Bool {
   opaque
@@ -207,9 +228,20 @@ fn first_offers(take places: List<Place>, stock: Map<Variant, Size>, limit: Limi
   proved require places.all(place => place.status is :waiting | :ineligible(_))
   claim if judges_eligibility(old places, stock) { judges_eligibility(result.places, stock) }
   claim starts_fairly(result, stock)
+  claim result.limit == limit
+  claim every variant: Variant {
+    held(result.places, variant) <= quantity_of(stock, variant)
+      and every at in 0..result.places.size {
+        if result.would_take(at, variant) {
+          held(result.places, variant) == quantity_of(stock, variant)
+        }
+      }
+  }
+
   claim entries_in(result.places) == entries_in(old places)
   claim households_in(result.places) == households_in(old places)
   claim weights_in(result.places) == weights_in(old places)
+  claim if merges_duplicates(old places) { merges_duplicates(result.places) }
 
   var line = Lineup(places, limit)
   spec before = line
@@ -241,11 +273,13 @@ fn drawn_places(
   claim merges_duplicates(result)
   claim is_grouped(entries_in(result), households_in(result))
   claim is_weighted(entries_in(result), weights_in(result), past, recent_releases)
+  claim follows_tickets(households_in(result), weights_in(result), lottery)
 
   ids = entries.map(entry => entry.id)
   links = entries.map(entry => entry.links())
   household_of = households.group(links)
   weights = History(past, recent_releases).weights(links, household_of)
+  prove every at, first in household_of { weights[first] == weights[at] and weights[at] >= 1 }
   drawn = lottery.order(ids, household_of, weights)
   places = drawn.map(at => Place {
     entry: entries[at],

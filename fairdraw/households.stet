@@ -108,6 +108,7 @@ pub proof fn order_changes_no_tie(links: [List<Link>], order: [Int]) {
 // first entry. Entries that are tied only through others are one household too.
 pub fn group(links: [List<Link>]) -> List<Size> {
   claim keeps_together(links, result)
+  claim every entry, first in result { first <= entry and result[first] == first }
 
   // Strangers are never merged: entries are together only if every such grouping has them together.
   claim every other: List<Size> {

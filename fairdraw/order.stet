@@ -14,8 +14,22 @@ pub fn Lottery.order(self, ids: [Text], household_of: [Size], weights: [Int]) ->
   // Every entry has exactly one place.
   claim is_permutation(result, range_list(0, ids.size))
 
+  claim every a in 0..result.size {
+    every b in 0..a {
+      @lowest_ticket(ids[household_of[result[b]]], weights[household_of[result[b]]])
+        <= @lowest_ticket(ids[household_of[result[a]]], weights[household_of[result[a]]])
+    }
+  }
+
   var lowest_tickets = Map<Size, u64>(), keys = List<(u64, Size, u64)>()
   for entry, household in household_of {
+    invariant every each, ticket in lowest_tickets {
+      each < ids.size and weights[each] >= 1 and ticket == @lowest_ticket(ids[each], weights[each])
+    }
+
+    invariant keys.size == entry
+    invariant every done, key in keys { lowest_tickets.get(household_of[done]) == key.0 }
+
     lowest = lowest_tickets.get_or_insert_by(
       household,
       () => @lowest_ticket(ids[household], weights[household]),
@@ -31,13 +45,27 @@ pub fn Lottery.order(self, ids: [Text], household_of: [Size], weights: [Int]) ->
 
 // A household holds one ticket for each unit of weight. Any ticket is as likely as another to be
 // the lowest, so a household's chance of coming next is its share of the weight that's left.
-fn Lottery.lowest_ticket(self, name: Str, weight: Int) -> u64 {
+pub fn Lottery.lowest_ticket(self, name: Str, weight: Int) -> u64 {
   require weight >= 1
+  claim every n in 1..=weight { result <= @household_ticket(name, n) }
+  claim any n in 1..=weight { result == @household_ticket(name, n) }
 
   var lowest = u64.max_value()
-  for n in 1..=weight { lowest = min(lowest, @ticket("household:{n}:{name}")) }
+  for done in 0..weight {
+    invariant every n in 1..=done { lowest <= @household_ticket(name, n) }
+    invariant if done == 0 {
+      lowest == u64.max_value()
+    } else {
+      any n in 1..=done { lowest == @household_ticket(name, n) }
+    }
+
+    lowest = min(lowest, @household_ticket(name, done + 1))
+  }
+
   lowest
 }
+
+fn Lottery.household_ticket(self, name: Str, n: Int) -> u64 { @ticket("household:{n}:{name}") }
 
 fn Lottery.ticket(self, label: Str) -> u64 {
   sha256.hmac_bytes(@seed, "{@number}:{label}").be64(0) else panic("a hash has 32 bytes")
