@@ -448,6 +448,8 @@ pub fn Draw.results(self) -> List<EntryResult> {
 
 // Returns what later draws need to know of this one. Call it once the last offer has been made.
 pub fn Draw.record(self) -> PastRelease {
+  claim result.number == @number and is_record_of(result.results, @line.places)
+
   results = @line.places.map(place => PastResult {
     address: place.entry.address,
     payment_token: place.entry.payment_token,
@@ -455,6 +457,15 @@ pub fn Draw.record(self) -> PastRelease {
   })
 
   PastRelease { number: @number, results }
+}
+
+spec fn is_record_of(results: [PastResult], places: [Place]) -> Bool {
+  results.size == places.size and every at, place in places {
+    results[at].address == place.entry.address
+      and results[at].payment_token == place.entry.payment_token
+      and (results[at].outcome is :offered) == place.status.had_offer()
+      and (results[at].outcome is :ineligible) == (place.status is :ineligible(_))
+  }
 }
 
 fn outcome_of(status: Status) -> Outcome {
@@ -503,5 +514,39 @@ pub proof fn extra_entries_never_add_weight(
     permutation_has_same_items(entries_in(few.line.places), release.entries)
     permutation_has_same_items(entries_in(many.line.places), more)
     weights_only_fall(few.line.places, many.line.places, past, release.recent_releases)
+  }
+}
+
+// What a draw's record does for someone who enters the next release with the same address and
+// token. The record takes up one of the releases that count, which leaves `count - 1` for the older
+// ones.
+pub proof fn missing_out_adds_a_loss(draw: Draw, at: Size, past: [PastRelease], count: Size) {
+  require past.all(earlier => earlier.number < draw.number)
+  require at < draw.line.places.size and count >= 1
+
+  // `Draw.new` claims this, and no method changes an entry or a household.
+  require is_grouped(entries_in(draw.line.places), households_in(draw.line.places))
+
+  spec place = draw.line.places[at]
+  claim if draw.record() returns record
+      and place.entry.links() returns links
+      and not links.is_empty() {
+    recent_losses(past + [record], count, links)
+      == if lineup.offers_to(draw.line.places, place.household) > 0 {
+        0
+      } else {
+        recent_losses(past, count - 1, links) + Int(took_part(draw.line.places, place.household))
+      }
+  }
+
+  if draw.record() returns record and place.entry.links() returns links and not links.is_empty() {
+    record_speaks_for_households(draw.line.places, record.results, at)
+    history.newest_release_counts(past, record, count, links)
+  }
+}
+
+spec fn took_part(places: [Place], household: Text) -> Bool {
+  any place in places {
+    place.household == household and place.status is not :ineligible(_)
   }
 }

@@ -216,3 +216,28 @@ pub proof fn extra_entries_never_add_weight(
     prove households.keeps_together(few, positions.map(at => regrouped[at]))
   }
 }
+
+// An offer clears the losses before it, a loss adds one, and anything else leaves them alone.
+pub proof fn newest_release_counts(
+  past: [PastRelease],
+  newest: PastRelease,
+  count: Int,
+  links: [Link],
+) {
+  require count >= 1 and past.all(earlier => earlier.number < newest.number)
+  claim recent_losses(past + [newest], count, links)
+    == if had(newest.results, links, :offered) {
+      0
+    } else {
+      recent_losses(past, count - 1, links) + Int(had(newest.results, links, :lost))
+    }
+
+  is_cleared = had(newest.results, links, :offered)
+  all = past + [newest]
+  prove every release in past {
+    is_loss(release, all, count, links)
+      == (not is_cleared and is_loss(release, past, count - 1, links))
+  }
+
+  prove is_loss(newest, all, count, links) == (not is_cleared and had(newest.results, links, :lost))
+}

@@ -46,3 +46,33 @@ proof fn weights_only_fall(few: List<Place>, many: List<Place>, past: [PastRelea
   )
   prove every a, at in positions { weights_in(many)[at] <= weights_in(few)[a] }
 }
+
+proof fn record_speaks_for_households(places: List<Place>, results: [PastResult], at: Size) {
+  require at < places.size
+  require is_grouped(entries_in(places), households_in(places))
+  require is_record_of(results, places)
+
+  spec links = links_in(entries_in(places))
+  claim every outcome: Outcome {
+    history.had(results, links[at], outcome)
+      == (not links[at].is_empty() and any mate, place in places {
+        place.household == places[at].household and results[mate].outcome == outcome
+      })
+  }
+
+  prove history.links_in(results) == links
+  prove are_tied(links, at, at)
+  prove every link in links[at] {
+    every user in 0..links.size {
+      if links[user].has(link) { are_tied(links, at, user) }
+    }
+  }
+
+  prove every link in links[at] {
+    every outcome: Outcome {
+      history.link_had(results, link, outcome) == any mate, place in places {
+        place.household == places[at].household and results[mate].outcome == outcome
+      }
+    }
+  }
+}
