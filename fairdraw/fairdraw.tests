@@ -117,6 +117,21 @@ test "a draw's record gives more weight next time only to those who never had an
   }
 }
 
+test "a loyal customer's weight grows with each miss, up to the cap, and an offer resets it" {
+  var past = List<PastRelease>(), weights = List<Int>()
+  for number, quantity in [1, 1, 1, 1, 1, 2, 1] {
+    // Where there's one item, this takes a seed that gives it to that release's newcomer.
+    entries = [entry_of("loyal", "M"), entry_of("new{number}", "M")]
+    release = Release { ..release_of([("M", Size(quantity))], entries), number, recent_releases: 3 }
+    draws = List.filled_by(40, seed => Draw(Release { ..release, seed: "{seed}" }, past))
+    draw = draws.first_where(each => each.results()[1].id == "loyal") else panic("it always won")
+    weights.push(draw.results()[1].weight)
+    past.push(draw.record())
+  }
+
+  expect weights == [1, 2, 3, 4, 4, 4, 1]
+}
+
 test "asking for what was never stocked isn't a loss" {
   record = Draw(release_of([("M", 1)], [entry_of("a", "XXL")]), []).record()
   expect record.results.map(past => past.outcome) == [:ineligible]

@@ -87,6 +87,18 @@ test "a printed record serves as the next release's past" with scenarios {
   })
 }
 
+test "a printed record counts an offer that was passed on, and one that went unpaid"
+    with scenarios {
+  with_example(() => {
+    write_file("rounds", `[{"paid": ["ann"], "unpaid": ["bo2"]}]`)
+    output = run_command("release --past past --payments rounds --print record").stdout
+    record = json.decode_strict<PastRelease>(output)
+    expect record.number == 12
+    expect record.results.map(past => past.outcome.name).join(" ")
+      == "offered offered lost lost offered offered ineligible lost"
+  })
+}
+
 test "a file that's missing or given twice is refused" with scenarios {
   with_example(() => {
     expect run_command("nowhere") == refusal("nowhere: no such file or folder")

@@ -36,6 +36,12 @@ expect_rows "$entries" 1
 expect_rows $((entries / 2)) '$3 == "e0"'
 expect_rows 2000 '$5 == "offered"'
 
+# Those whose household had no offer in the first release now weigh 2, and the rest weigh 1.
+"$PROGRAM" first.json > first_results
+wrong=$(awk 'NR == FNR { if ($5 == "offered") won[$3] = 1; next }
+  FNR > 1 && $4 != ($3 in won ? 1 : 2) { n++ } END { print n + 0 }' first_results results)
+[ "$wrong" -eq 0 ] || { echo "$wrong entries have the wrong weight"; exit 1; }
+
 # Every winner fails to pay, each in a round of their own.
 awk 'BEGIN { print "[" }
   $5 == "offered" { printf "%s{\"unpaid\": [\"%s\"]}\n", n++ ? "," : "", $2 }

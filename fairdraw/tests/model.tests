@@ -152,18 +152,13 @@ fn any_past(edit rng: random.Rng) -> List<PastRelease> {
   })
 }
 
-test "a draw of shuffled input matches the model after every round of payments" (world: u32) {
-  var rng = random.new(world)
-  var release = any_release(edit rng), past = any_past(edit rng)
-  var rows = model_order(release, past)
-  make_offers(edit rows, release)
-
-  rng.shuffle(edit release.entries)
-  rng.shuffle(edit release.stock)
-  rng.shuffle(edit past)
-  var draw = Draw(release, past)
-  expect draw.results() == rows
-
+// Pays or passes on offers at random until none is open, and compares the two after each round.
+fn settle_offers(
+  edit draw: Draw,
+  edit rows: List<EntryResult>,
+  release: Release,
+  edit rng: random.Rng,
+) {
   while rows.any(row => row.status is :offered(_)) {
     var unpaid = List<Text>()
     for edit row in rows {
@@ -185,6 +180,63 @@ test "a draw of shuffled input matches the model after every round of payments" 
     draw.pass_on(unpaid)
     make_offers(edit rows, release)
     expect draw.results() == rows
+  }
+}
+
+test "a draw of shuffled input matches the model after every round of payments" (world: u32) {
+  var rng = random.new(world)
+  var release = any_release(edit rng), past = any_past(edit rng)
+  var rows = model_order(release, past)
+  make_offers(edit rows, release)
+
+  rng.shuffle(edit release.entries)
+  rng.shuffle(edit release.stock)
+  rng.shuffle(edit past)
+  var draw = Draw(release, past)
+  expect draw.results() == rows
+
+  settle_offers(edit draw, edit rows, release, edit rng)
+}
+
+// Works the record out from the model's rows.
+fn model_record(release: Release, rows: [EntryResult]) -> PastRelease {
+  results = rows.map(row => {
+    entry = release.entries.first_where(each => each.id == row.id) else panic("it was entered")
+    outcome: Outcome = match row.status {
+      :offered(_) | :paid(_) | :unpaid(_) => :offered
+      :waiting | :at_household_limit => :lost
+      :ineligible(_) => :ineligible
+    }
+
+    PastResult { address: entry.address, payment_token: entry.payment_token, outcome }
+  })
+
+  PastRelease { number: release.number, results }
+}
+
+test "a season of releases matches the model, when each takes the records of those before it" (
+  world: u32,
+) {
+  var rng = random.new(world)
+  regulars = any_release(edit rng).entries
+  var past = List<PastRelease>(), model_past = List<PastRelease>()
+  for number in 1..=7 {
+    // Most come back each time, and now and then one has a new card.
+    var entries = regulars.filter(_ => rng.below(5) > 0)
+    for edit entry in entries {
+      if rng.below(8) == 0 { entry.payment_token = any_name(edit rng) }
+    }
+
+    release = Release { ..any_release(edit rng), number, entries }
+    var rows = model_order(release, model_past)
+    make_offers(edit rows, release)
+    var draw = Draw(release, past)
+    expect draw.results() == rows
+
+    settle_offers(edit draw, edit rows, release, edit rng)
+    past.push(draw.record())
+    model_past.push(model_record(release, rows))
+    expect past == model_past
   }
 }
 
