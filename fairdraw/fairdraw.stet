@@ -2,6 +2,9 @@
 
 pub module
 
+// A draw that crashed on a valid release would meet every claim about its result.
+must only panic explicitly
+
 part proofs/fairdraw
 
 import json { Json }

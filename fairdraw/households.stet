@@ -123,6 +123,7 @@ pub fn group(links: [List<Link>]) -> List<Size> {
     every b in 0..links.size { (result[a] == result[b]) == are_tied(links, a, b) }
   }
 
+  if links.size > 1 << 32 { panic("a UnionFind holds at most 2^32 entries") }
   holders = last_holders(links)
   var sets = graph.UnionFind.new()
   for entry, own_links in links {

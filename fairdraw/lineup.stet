@@ -195,6 +195,7 @@ pub fn Lineup.hand_out(edit self, items: Map<Variant, Size>) {
 // Ends an open offer, and returns its item. An unpaid offer still counts against the household.
 pub fn Lineup.close(edit self, at: Size, is_paid: Bool) -> Variant {
   require at < @places.size
+  proved require @places[at].status is :offered(_)
   claim (old @places)[at].status == :offered(result)
   claim @limit == old @limit
   claim @places == (old @places).with_item_at(at, Place {

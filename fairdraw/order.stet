@@ -10,6 +10,8 @@ pub data Lottery { seed: Text, number: Int }
 // entry.
 pub fn Lottery.order(self, ids: [Text], household_of: [Size], weights: [Int]) -> List<Int> {
   require household_of.size == ids.size and weights.size == ids.size
+  proved require household_of.all(household => household < ids.size)
+  proved require weights.all(weight => weight >= 1)
 
   // Every entry has exactly one place.
   claim is_permutation(result, range_list(0, ids.size))
