@@ -135,7 +135,6 @@ pub fn Draw.new(release: Release, past: [PastRelease]) -> Draw fails Problem {
   lottery = Lottery { seed: release.seed, number: release.number }
   places = drawn_places(entries, stock, past, release.recent_releases, lottery)
   line = first_offers(places, stock, release.household_limit)
-  proof permutation_distinct(entries_in(line.places), entries, entry => entry.id)
   positions = positions_by_id(line.places)
   Draw { number: release.number, stock, line, positions }
 }
@@ -250,13 +249,6 @@ fn first_offers(take places: List<Place>, stock: Map<Variant, Size>, limit: Limi
   spec before = line
   line.hand_out(stock)
   prove every variant: Variant { held(before.places, variant) == 0 }
-  prove every at, place in line.places {
-    every better: Variant {
-      if place.status is :offered(variant) and place.entry.prefers(better, variant) {
-        lineup.missed_out(before, line, at, better)
-      }
-    }
-  }
 
   line
 }
@@ -297,7 +289,6 @@ fn drawn_places(
   prove links_in(entries_in(places)) == drawn.map(at => links[at])
   proof households.order_changes_no_tie(links, drawn)
   prove weights_in(places) == drawn.map(at => weights[at])
-  prove is_weighted(entries, weights, past, recent_releases)
   proof order_changes_no_weight(entries, weights, drawn, past, recent_releases)
   prove every a in 0..places.size {
     every b in 0..places.size {
@@ -314,11 +305,7 @@ fn positions_by_id(places: [Place]) -> Map<Text, Size> {
   claim is_indexed(places, result)
 
   var positions = Map<Text, Size>()
-  for at, place in places {
-    invariant is_indexed(places[..at], positions)
-
-    positions[place.entry.id] = at
-  }
+  for at, place in places { positions[place.entry.id] = at }
 
   positions
 }
@@ -488,7 +475,6 @@ pub proof fn entry_order_is_ignored(release: Release, shuffled: List<Entry>, pas
     identical(one, other)
   }
 
-  permutation_distinct(shuffled, release.entries, entry => entry.id)
   if releases.sorted_by_id(release.entries) returns one
       and releases.sorted_by_id(shuffled) returns other {
     permutation_sorted(one, other, (a, b) => a.id < b.id)
@@ -515,7 +501,6 @@ pub proof fn extra_entries_never_add_weight(
   if Draw(release, past) returns few
       and Draw(Release { ..release, entries: more }, past) returns many {
     permutation_has_same_items(entries_in(few.line.places), release.entries)
-    permutation_has_same_items(entries_in(many.line.places), more)
     weights_only_fall(few.line.places, many.line.places, past, release.recent_releases)
   }
 }

@@ -67,7 +67,6 @@ pub fn History.new(past: [PastRelease], count: Size) -> History {
   prove is_permutation(by_age, range_list(0, past.size))
   prove range_list(0, past.size).map(at => past[at]) == past
   proof permutation_map(by_age, range_list(0, past.size), at => past[at])
-  proof permutation_distinct(sorted, past, release => release.number)
   prove every links: List<Link> {
     history.counted_losses(links) == recent_losses(past, count, links)
   } by {
@@ -238,6 +237,4 @@ pub proof fn newest_release_counts(
     is_loss(release, all, count, links)
       == (not is_cleared and is_loss(release, past, count - 1, links))
   }
-
-  prove is_loss(newest, all, count, links) == (not is_cleared and had(newest.results, links, :lost))
 }

@@ -94,12 +94,9 @@ pub proof fn order_changes_no_tie(links: [List<Link>], order: [Int]) {
     }
   }
 
-  permutation_has_same_items(order, range_list(0, links.size))
   reordered = order.map(at => links[at])
   back = range_list(0, links.size).map(at => order.find(at) else 0)
   prove every at in 0..links.size { 0 <= back[at] < order.size and order[back[at]] == at }
-  permutation_distinct(order, range_list(0, links.size), at => at)
-  prove every a in 0..order.size { back[order[a]] == a }
   extra_entries_break_no_tie(reordered, links, order)
   extra_entries_break_no_tie(links, reordered, back)
 }
@@ -131,7 +128,6 @@ pub fn group(links: [List<Link>]) -> List<Size> {
     invariant joins_no_strangers(sets, links)
 
     for at, link in own_links {
-      invariant every done in 0..entry { is_joined(sets, holders, done, links[done]) }
       invariant is_joined(sets, holders, entry, own_links[..at])
       invariant joins_no_strangers(sets, links)
 
@@ -152,10 +148,6 @@ fn last_holders(links: [List<Link>]) -> Map<Link, Size> {
 
   var holders = Map<Link, Size>()
   for entry, own_links in links {
-    invariant every done in 0..entry {
-      every link in links[done] { holders.has(link) }
-    }
-
     for at, link in own_links {
       invariant every done in 0..entry {
         every each in links[done] { holders.has(each) }

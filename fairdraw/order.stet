@@ -40,7 +40,6 @@ pub fn Lottery.order(self, ids: [Text], household_of: [Size], weights: [Int]) ->
   }
 
   var order = List.filled_by(ids.size, entry => entry)
-  prove order == range_list(0, ids.size)
   order.sort_by(entry => keys[entry])
   order
 }
@@ -54,6 +53,7 @@ pub fn Lottery.lowest_ticket(self, name: Str, weight: Int) -> u64 {
 
   var lowest = u64.max_value()
   for done in 0..weight {
+    // So far it's at or below every ticket, and it's one of them.
     invariant every n in 1..=done { lowest <= @household_ticket(name, n) }
     invariant if done == 0 {
       lowest == u64.max_value()

@@ -149,11 +149,7 @@ pub fn check_past(past: [PastRelease], number: Int) {
       and past.all(release => release.number < number))
 
   var seen = Set<Int>()
-  for at, release in past {
-    invariant past[..at].all_distinct(each => each.number)
-    invariant every each in past[..at] { each.number < number and seen.has(each.number) }
-    invariant every known in seen { past[..at].any(each => each.number == known) }
-
+  for release in past {
     if release.number >= number { fail Problem.release_not_past(release.number) }
     if not seen.add(release.number) { fail Problem.repeated_release(release.number) }
   }

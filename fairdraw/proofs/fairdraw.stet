@@ -13,7 +13,6 @@ proof fn order_changes_no_weight(
   require is_weighted(entries, weights, past, count)
   claim is_weighted(order.map(at => entries[at]), order.map(at => weights[at]), past, count)
 
-  permutation_has_same_items(order, range_list(0, entries.size))
   links = links_in(entries)
   moved = links_in(order.map(at => entries[at]))
   prove moved == order.map(at => links[at])
@@ -38,13 +37,11 @@ proof fn weights_only_fall(few: List<Place>, many: List<Place>, past: [PastRelea
 
   // Extra entries can't split a household, so the entry that set its weight is still in it.
   positions = entries_in(few).map(entry => entries_in(many).find(entry) else 0)
-  prove every a, at in positions { 0 <= at < many.size and many[at].entry == few[a].entry }
   households.extra_entries_break_no_tie(
     links_in(entries_in(few)),
     links_in(entries_in(many)),
     positions,
   )
-  prove every a, at in positions { weights_in(many)[at] <= weights_in(few)[a] }
 }
 
 proof fn record_speaks_for_households(places: List<Place>, results: [PastResult], at: Size) {

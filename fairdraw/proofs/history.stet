@@ -10,7 +10,6 @@ proof fn order_changes_no_loss(
   require is_permutation(one, other)
   claim recent_losses(one, count, links) == recent_losses(other, count, links)
 
-  permutation_has_same_items(one, other)
   prove every release in one {
     is_loss(release, one, count, links) == is_loss(release, other, count, links)
   }
@@ -29,6 +28,7 @@ proof fn counts_recent_losses(history: History, past: [PastRelease], count: Size
   prove every age, release in past {
     past.count(other => other.number > release.number) == age
   } by {
+    // All before it are newer, and none after it is.
     prove past[..age].count(other => other.number > release.number) == age
     prove past[age..].count(other => other.number > release.number) == 0
   }
