@@ -107,6 +107,15 @@ test "a file that's missing or given twice is refused" with scenarios {
   })
 }
 
+test "a second file of payments is refused, so that no round is dropped" with scenarios {
+  with_example(() => {
+    write_file("monday", `[{"paid": ["cy"]}]`)
+    write_file("tuesday", `[{"unpaid": ["cy"]}]`)
+    expect run_command("release --payments monday --payments tuesday")
+      == refusal("--payments was given twice (see --help)")
+  })
+}
+
 test "a mistake in the release is refused, with where it is" with scenarios {
   (right, wrong, message) = each(
     (`"bo3"`, `"bo"`, "two entries have the id bo"),
