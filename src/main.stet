@@ -70,7 +70,8 @@ fn results_table(results: [EntryResult]) -> Text {
 }
 
 fn main() -> u8 {
-  options = cli.read<Options>("fairdraw") catch e { return cli.report(e) }
+  // By default, a second --payments would replace the first, and its rounds would be lost.
+  options = cli.read<Options>("fairdraw", reject_repeats: true) catch e { return cli.report(e) }
   draw = run_draw(options) catch e {
     return io.report(2, "fairdraw: {system.unquoted_line(e.message)}")
   }
