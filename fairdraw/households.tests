@@ -20,6 +20,21 @@ test "neighbors stay apart" {
   expect households_of([("東京都港区1-2", "x"), ("東京都北区1-2", "y")]) == [0, 1]
 }
 
+test "a fraction, a raised digit or a private character doesn't merge strangers" {
+  (one, other) = each(
+    ("1½ High St", "11/2 High St"),
+    ("Kerkstraat 12²", "Kerkstraat 122"),
+    ("\u{e000}田町1-2", "\u{e001}田町1-2"),
+  )
+
+  expect households_of([(one, "x"), (other, "y")]) == [0, 1]
+}
+
+test "a fraction matches however it's typed" {
+  respelled = each("12½ Elm St", "12 ½ Elm St", "12¹\u{2044}₂ Elm St")
+  expect households_of([("12 1/2 Elm St", "x"), (respelled, "y")]) == [0, 0]
+}
+
 test "a token matches exactly, apart from the space around it" {
   expect households_of([("a", "tok_a"), ("b", " tok_a "), ("c", "tok_A")]) == [0, 0, 2]
 }
