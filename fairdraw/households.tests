@@ -35,6 +35,34 @@ test "a fraction matches however it's typed" {
   expect households_of([("12 1/2 Elm St", "x"), (respelled, "y")]) == [0, 0]
 }
 
+fn is_one_home(one: Str, other: Str) -> Bool { links_of(one, "") == links_of(other, "") }
+
+// Tries all of Unicode, and returns the first character that breaks the rule.
+fn first_exception(rule: fn(Char) -> Bool) -> Text? {
+  for code in 0..=0x10ffff {
+    if Char.of(u32(code)) is some(c) and not rule(c) { return "U+{code.hex(4)}" }
+  }
+
+  none
+}
+
+test "nothing but a digit can turn one house number into another" {
+  expect first_exception(c => {
+    if unicode.is_digit(c) or not unicode.is_printable(c) { return true }
+    plain = unicode.nfkd("{c}")
+    joins_left = plain[0].is_digit() and is_one_home("1{c}", "1{plain}")
+    joins_right = plain[plain.size - 1].is_digit() and is_one_home("{c}1", "{plain}1")
+    not joins_left and not joins_right
+  }) is none
+}
+
+test "nothing that may spell a name is dropped from an address" {
+  expect first_exception(c => {
+    may_spell = unicode.category(c).label is "Lu" | "Ll" | "Lt" | "Lo" | "Nd" | "Co" | "Cn"
+    not may_spell or unicode.is_default_ignorable(c) or not links_of("{c}", "").is_empty()
+  }) is none
+}
+
 test "a token matches exactly, apart from the space around it" {
   expect households_of([("a", "tok_a"), ("b", " tok_a "), ("c", "tok_A")]) == [0, 0, 2]
 }
