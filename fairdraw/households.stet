@@ -30,7 +30,7 @@ pub spec fn is_token(payment_token: Str) -> Bool { not unicode.trim(payment_toke
 // "12/3 High St" are different homes.
 fn standard_address(address: Str) -> Text {
   var standard = "", follows_digit = false, follows_gap = false
-  for c in unicode.nfkd(unicode.fold_full(unicode.nfkd(address))).chars {
+  for c in unicode.nfkd(unicode.fold_full(unicode.nfkd(with_numbers_apart(address)))).chars {
     if unicode.is_default_ignorable(c) { continue }
     if is_gap(c) {
       follows_gap = true
@@ -46,8 +46,34 @@ fn standard_address(address: Str) -> Text {
   standard
 }
 
+// Puts a space wherever the style changes, since NFKD would turn "12²" into "122", and "1½" into
+// "11/2".
+fn with_numbers_apart(address: Str) -> Text {
+  var spaced = "", previous = Style.plain
+  for c in address.chars {
+    style = style_of(c)
+    if style != previous or style is :standalone { spaced.push(' ') }
+    spaced.push_char(c)
+    previous = style
+  }
+
+  spaced
+}
+
+// A standalone character, such as ½ or ⑫, may hold a whole number.
+type Style = plain | raised | lowered | standalone
+
+fn style_of(c: Char) -> Style {
+  match c {
+    '⁰' | '¹' | '²' | '³' | '⁴'..='⁹' => :raised
+    '₀'..='₉' => :lowered
+    else => if unicode.category(c) is :other_number | :other_symbol { :standalone } else { :plain }
+  }
+}
+
+// A private-use or unassigned character isn't a gap, since it may be a rare letter in a name.
 fn is_gap(c: Char) -> Bool {
-  c.is_space() or unicode.is_punctuation_or_symbol(c) or not unicode.is_printable(c)
+  c.is_space() or unicode.is_punctuation_or_symbol(c) or unicode.category(c) is :control | :format
 }
 
 // Any two entries that share a link have the same household.
