@@ -14,6 +14,15 @@ test "an address matches whatever its case, spacing and punctuation" {
   expect households_of([("12A Rue de l'Église", "x"), (respelled, "y")]) == [0, 0]
 }
 
+test "an apostrophe matches however it's typed" {
+  apostrophe = each("’", "`", "\u{b4}", "\u{2bb}", "\u{2bc}")
+  expect households_of([("4 O'Brien St", "x"), ("4 O{apostrophe}Brien St", "y")]) == [0, 0]
+}
+
+test "a Turkish address matches in capitals" {
+  expect households_of([("Işık Caddesi 4, İzmir", "x"), ("IŞIK CADDESİ 4, İZMİR", "y")]) == [0, 0]
+}
+
 test "neighbors stay apart" {
   expect households_of([("1/23 High St", "x"), ("12/3 High St", "y"), ("123 High St", "z")])
     == [0, 1, 2]
