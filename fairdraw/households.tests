@@ -72,6 +72,35 @@ test "nothing that may spell a name is dropped from an address" {
   }) is none
 }
 
+test "no change of case or of Unicode form splits a household" {
+  expect first_exception(c => {
+    if not unicode.is_printable(c) { return true }
+    address = "a{c}z"
+    [
+      unicode.upper(address),
+      unicode.lower(address),
+      unicode.lower_simple(address),
+      unicode.nfd(address),
+      unicode.nfkc(address),
+    ].all(respelled => is_one_home(address, respelled))
+  }) is none
+}
+
+test "every space, punctuation mark and symbol counts as a plain space" {
+  expect first_exception(c => {
+    if not c.is_space() and not unicode.is_punctuation_or_symbol(c) { return true }
+
+    // Some symbols stand for text, as № does, and two are part of a Japanese letter.
+    is_text = unicode.nfkd("{c}").chars.any(part => unicode.is_letter(part) or part.is_digit())
+    is_text or c is '゛' | '゜' or is_one_home("{c}1{c}2 Elm{c}St", "1 2 Elm St")
+  }) is none
+}
+
+test "an accent on a letter counts, however it's typed" {
+  (bare, accented, respelled) = each(("e", "é", "e\u{301}"), ("z", "ż", "Ż"), ("カ", "ガ", "カ゛"))
+  expect is_one_home(accented, respelled) and not is_one_home(accented, bare)
+}
+
 test "a token matches exactly, apart from the space around it" {
   expect households_of([("a", "tok_a"), ("b", " tok_a "), ("c", "tok_A")]) == [0, 0, 2]
 }
