@@ -29,17 +29,23 @@ pub spec fn is_token(payment_token: Str) -> Bool { not unicode.trim(payment_toke
 // Drops case, spacing and punctuation. A gap between two digits is kept, since "1/23 High St" and
 // "12/3 High St" are different homes.
 fn standard_address(address: Str) -> Text {
-  var standard = "", follows_digit = false, follows_gap = false
+  var standard = "", follows_digit = false, follows_gap = true
   for c in unicode.nfkd(unicode.fold_full(unicode.nfkd(with_numbers_apart(address)))).chars {
     if unicode.is_default_ignorable(c) { continue }
-    if is_gap(c) {
+
+    // NFKD turns a lone accent, as in "O´Brien", into a space and a mark.
+    if is_gap(c) or (follows_gap and is_symbol_mark(c)) {
       follows_gap = true
       continue
     }
 
+    // Turkish pairs I with ı and İ with i, and others pair I with i, so all four have to match.
+    if c == '\u{307}' and standard.ends_with("i") { continue }
+    folded = if c == 'ı' { 'i' } else { c }
+
     is_digit = unicode.is_digit(c)
     if is_digit and follows_digit and follows_gap { standard.push(' ') }
-    standard.push_char(c)
+    standard.push_char(folded)
     (follows_digit, follows_gap) = (is_digit, false)
   }
 
@@ -73,8 +79,15 @@ fn style_of(c: Char) -> Style {
 
 // A private-use or unassigned character isn't a gap, since it may be a rare letter in a name.
 fn is_gap(c: Char) -> Bool {
-  c.is_space() or unicode.is_punctuation_or_symbol(c) or unicode.category(c) is :control | :format
+  c.is_space()
+    or unicode.is_punctuation_or_symbol(c)
+    or unicode.category(c) is :control | :format
+    or c is '\u{2bb}' | '\u{2bc}'  // Unicode files these two apostrophes as letters.
 }
+
+// The accents and note stems that NFKD splits off a symbol. Other marks, such as Japanese and
+// Arabic ones, belong to the letter before even if they're typed apart from it.
+fn is_symbol_mark(c: Char) -> Bool { c is '\u{300}'..='\u{36f}' | '\u{1d165}'..='\u{1d172}' }
 
 // Any two entries that share a link have the same household.
 pub spec fn keeps_together(links: [List<Link>], households: [Size]) -> Bool {
