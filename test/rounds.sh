@@ -1,0 +1,40 @@
+#!/bin/bash
+# Checks that replaying thousands of rounds of payments costs about as much as the draw itself. It
+# compares CPU times of the built program, $PROGRAM, so a slow or busy machine doesn't matter.
+set -eu
+export LC_ALL=C
+TIMEFORMAT='%U %S'
+failed=0
+
+# Draws 100,000 entries, and then has each winner fail to pay in a round of their own. It takes a
+# name, the number of sizes, the stock of each, and awk expressions for entry i's home and size.
+check() {
+  awk -v sizes="$2" -v quantity="$3" 'BEGIN {
+    printf "{\"number\": 1, \"seed\": \"rounds\", \"stock\": ["
+    for (v = 0; v < sizes; v++)
+      printf "%s{\"size\": \"%d\", \"color\": \"red\", \"quantity\": %d}", v ? "," : "", v, quantity
+    print "], \"entries\": ["
+    for (i = 0; i < 100000; i++) {
+      printf "%s{\"id\": \"e%d\", \"address\": \"%d Elm St\", ", i ? "," : "", i, ('"$4"')
+      printf "\"payment_token\": \"tok_%d\", ", i
+      printf "\"choices\": [{\"size\": \"%d\", \"color\": \"red\"}]}\n", ('"$5"')
+    }
+    print "]}"
+  }' > release.json
+
+  { time "$PROGRAM" release.json > results; } 2> times
+  awk 'BEGIN { print "[" }
+    $5 == "offered" { printf "%s{\"unpaid\": [\"%s\"]}\n", n++ ? "," : "", $2 }
+    END { print "]" }' results > payments.json
+  { time "$PROGRAM" release.json --payments payments.json > results; } 2>> times
+
+  [ "$(grep -c "didn't pay" results)" -eq $(($2 * $3)) ] || { echo "$1: wrong offers"; failed=1; }
+  awk -v name="$1" '{ cpu[NR] = $1 + $2 } END {
+    if (cpu[2] <= 4 * cpu[1] + 1) exit
+    print name ": " cpu[1] " s to draw, but " cpu[2] " s with payments"
+    exit 1
+  }' times || failed=1
+}
+
+check "a reseller's spare entries" 1 4000 'i < 4001 ? i : 0' 0
+exit $failed
