@@ -37,4 +37,7 @@ check() {
 }
 
 check "a reseller's spare entries" 1 4000 'i < 4001 ? i : 0' 0
+check "a size that nobody else wants" 2 4000 i 'i < 4000'
+check "a long line of earlier winners" 1 50000 i 0
+check "pieces that are all different" 10000 1 i 'i % 10000'
 exit $failed
