@@ -56,6 +56,9 @@ pub type Lineup {
   pub readonly places: List<Place>,
   pub readonly limit: Limit,
   offer_counts: Map<Text, Int> = Map(),
+  // The places that chose each variant, last first. Those that can't take it any more are dropped
+  // as they come up, so that no later round has to pass them again.
+  queues: Map<Variant, List<Size>>,
 }
   // No household gets more offers than the limit.
   claim every household: Text { offers_to(@places, household) <= @limit }
@@ -66,11 +69,68 @@ pub type Lineup {
   claim every household: Text {
     offers_to(@places, household) == (@offer_counts.get(household) else 0)
   }
+  claim are_queues_of(@queues, @places)
+  claim every variant: Variant {
+    every at in 0..@places.size {
+      if @would_take(at, variant) { is_queued(@queues, variant, at) }
+    }
+  }
+
+spec fn are_queues_of(queues: Map<Variant, List<Size>>, places: [Place]) -> Bool {
+  every variant, queue in queues {
+    every b, at in queue {
+      at < places.size
+        and places[at].entry.choices.has(variant)
+        and every a in 0..b { queue[a] >= at }
+    }
+  }
+}
+
+spec fn is_queued(queues: Map<Variant, List<Size>>, variant: Variant, at: Int) -> Bool {
+  queues.get(variant) is some(queue) and any queued in queue { queued == at }
+}
 
 pub fn Lineup.new(take places: List<Place>, limit: Limit) -> Lineup {
   proved require places.all(place => place.status is :waiting | :ineligible(_))
 
-  Lineup { places, limit }
+  queues = queues_of(places)
+  Lineup { places, limit, queues }
+}
+
+fn queues_of(places: [Place]) -> Map<Variant, List<Size>> {
+  claim are_queues_of(result, places)
+  claim every at, place in places {
+    every choice in place.entry.choices { is_queued(result, choice, at) }
+  }
+
+  var queues = Map<Variant, List<Size>>()
+  for at, place in reverse places {
+    invariant are_queues_of(queues, places)
+    invariant every _, queue in queues {
+      every queued in queue { queued >= at }
+    }
+
+    invariant every done in at..places.size {
+      every choice in places[done].entry.choices { is_queued(queues, choice, done) }
+    }
+
+    for rank, choice in place.entry.choices {
+      invariant are_queues_of(queues, places)
+      invariant every _, queue in queues {
+        every queued in queue { queued >= at }
+      }
+
+      invariant every done in at + 1..places.size {
+        every each in places[done].entry.choices { is_queued(queues, each, done) }
+      }
+
+      invariant every each in place.entry.choices[..rank] { is_queued(queues, each, at) }
+
+      queues.get_or_insert(choice, []).push(at)
+    }
+  }
+
+  queues
 }
 
 pub fn Lineup.has_room(self, household: Text) -> Bool {
@@ -157,7 +217,17 @@ pub fn Lineup.hand_out(edit self, items: Map<Variant, Size>) {
   }
 
   var left = copy items
-  for at in 0..@places.size {
+  var turns = Heap.of(items.keys().map(variant => Turn { at: 0, variant }), is_sooner)
+  while turns.pop(is_sooner) is some(turn) {
+    invariant is_heap(turns.items(), is_sooner)
+    invariant every variant: Variant {
+      every taker in 0..@places.size {
+        if @would_take(taker, variant) and quantity_of(left, variant) > 0 {
+          any due in turns.items() { due.variant == variant and due.at <= taker }
+        }
+      }
+    }
+
     invariant only_adds_offers(old self, self)
     invariant skips_nobody(old self, self)
     invariant every household: Text {
@@ -169,27 +239,54 @@ pub fn Lineup.hand_out(edit self, items: Map<Variant, Size>) {
         == held(old @places, variant) + quantity_of(items, variant)
     }
 
+    // Nothing has been offered past someone who could still be served.
     invariant every variant: Variant {
-      every done in 0..at {
-        if @would_take(done, variant) { quantity_of(left, variant) == 0 }
+      every taker in 0..@places.size {
+        if @would_take(taker, variant) and quantity_of(left, variant) > 0 {
+          every later in taker..@places.size { @places[later] == (old @places)[later] }
+        }
       }
     }
 
-    invariant every later in at..@places.size { @places[later] == (old @places)[later] }
     invariant serves_best_first(old self, self)
     invariant every better: Variant {
-      every done in 0..at {
+      every done in 0..@places.size {
         if missed_out(old self, self, done, better) {
           (old self).would_take(done, better) and quantity_of(left, better) == 0
         }
       }
     }
 
-    if left.is_empty() { return }
-    variant = @best_offer(at, left) else continue
-    take_one(edit left, variant)
-    @offer(at, variant)
+    if quantity_of(left, turn.variant) == 0 { continue }
+    at = @first_taker(turn.variant) else continue
+    if at == turn.at {
+      variant = @best_offer(at, left) else panic("the first taker can take something")
+      take_one(edit left, variant)
+      @offer(at, variant)
+    }
+
+    turns.push(Turn { ..turn, at }, is_sooner)
   }
+}
+
+// Nobody before this place would take the variant.
+data Turn { at: Size, variant: Variant }
+
+fn is_sooner(one: Turn, other: Turn) -> Bool { one.at < other.at }
+
+fn Lineup.first_taker(edit self, variant: Variant) -> Size? {
+  claim @places == old @places and @limit == old @limit
+  claim if result is some(at) { @would_take(at, variant) }
+  claim every taker in 0..@places.size {
+    if @would_take(taker, variant) { result is some(at) and at <= taker }
+  }
+
+  while @queues.get(variant)?.last() is some(at) {
+    if @places[at].status is :waiting and @has_room(@places[at].household) { return at }
+    _ = @queues[variant].pop()
+  }
+
+  none
 }
 
 // Ends an open offer, and returns its item. An unpaid offer still counts against the household.
