@@ -228,6 +228,8 @@ spec fn starts_fairly(line: Lineup, stock: Map<Variant, Size>) -> Bool {
 
 fn first_offers(take places: List<Place>, stock: Map<Variant, Size>, limit: Limit) -> Lineup {
   proved require places.all(place => place.status is :waiting | :ineligible(_))
+  claim never panics
+  claim terminates
   claim if judges_eligibility(old places, stock) { judges_eligibility(result.places, stock) }
   claim starts_fairly(result, stock)
   claim result.limit == limit
@@ -312,6 +314,7 @@ fn positions_by_id(places: [Place]) -> Map<Text, Size> {
 
 // Records that an entry has paid for its open offer.
 pub fn Draw.mark_paid(edit self, id: Str) fails Refusal {
+  claim never panics
   claim succeeds == has_open_offer(old @line.places, id)
   claim if fails { identical(self, old self) }
 
@@ -332,6 +335,8 @@ pub fn Draw.mark_paid(edit self, id: Str) fails Refusal {
 // Withdraws these unpaid offers together, and offers their items down the drawn order. An id that's
 // repeated counts once.
 pub fn Draw.pass_on(edit self, unpaid: [Text]) fails Refusal {
+  claim never panics
+  claim terminates
   claim succeeds == every id in unpaid { has_open_offer(old @line.places, id) }
   claim if fails { identical(self, old self) }
 

@@ -218,7 +218,17 @@ pub fn Lineup.hand_out(edit self, items: Map<Variant, Size>) {
 
   var left = copy items
   var turns = Heap.of(items.keys().map(variant => Turn { at: 0, variant }), is_sooner)
-  while turns.pop(is_sooner) is some(turn) {
+  loop {
+    decreases (
+      @places.count(place => place.status is :waiting),
+      distance_left(turns.items(), @places.size),
+    )
+
+    invariant every due in turns.items() {
+      due.at <= @places.size
+        and every earlier in 0..due.at { not @would_take(earlier, due.variant) }
+    }
+
     invariant is_heap(turns.items(), is_sooner)
     invariant every variant: Variant {
       every taker in 0..@places.size {
@@ -257,6 +267,9 @@ pub fn Lineup.hand_out(edit self, items: Map<Variant, Size>) {
       }
     }
 
+    spec distance = distance_left(turns.items(), @places.size)
+    turn = turns.pop(is_sooner) else return
+    prove distance_left(turns.items() + [turn], @places.size) == distance
     if quantity_of(left, turn.variant) == 0 { continue }
     at = @first_taker(turn.variant) else continue
     if at == turn.at {
@@ -265,7 +278,9 @@ pub fn Lineup.hand_out(edit self, items: Map<Variant, Size>) {
       @offer(at, variant)
     }
 
+    spec next_turns = turns.items() + [Turn { ..turn, at }]
     turns.push(Turn { ..turn, at }, is_sooner)
+    prove distance_left(turns.items(), @places.size) == distance_left(next_turns, @places.size)
   }
 }
 
@@ -273,6 +288,8 @@ pub fn Lineup.hand_out(edit self, items: Map<Variant, Size>) {
 data Turn { at: Size, variant: Variant }
 
 fn is_sooner(one: Turn, other: Turn) -> Bool { one.at < other.at }
+
+spec fn distance_left(turns: [Turn], end: Int) -> Int { turns.sum(turn => end + 1 - turn.at) }
 
 fn Lineup.first_taker(edit self, variant: Variant) -> Size? {
   claim @places == old @places and @limit == old @limit
@@ -282,6 +299,8 @@ fn Lineup.first_taker(edit self, variant: Variant) -> Size? {
   }
 
   while @queues.get(variant)?.last() is some(at) {
+    decreases @queues.get(variant)?.size else 0
+
     if @places[at].status is :waiting and @has_room(@places[at].household) { return at }
     _ = @queues[variant].pop()
   }
