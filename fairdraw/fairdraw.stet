@@ -93,7 +93,8 @@ spec fn has_open_offer(places: [Place], id: Str) -> Bool {
 pub fn Draw.new(release: Release, past: [PastRelease]) -> Draw fails Problem {
   claim succeeds == is_valid(release, past)
 
-  // The draw keeps to the shop's own stock, limit and entries.
+  // The draw keeps to the shop's own number, stock, limit and entries.
+  claim if succeeds { result.number == release.number }
   claim if succeeds {
     every variant: Variant {
       quantity_of(result.stock, variant) == releases.listed_quantity(release.stock, variant)
@@ -108,6 +109,10 @@ pub fn Draw.new(release: Release, past: [PastRelease]) -> Draw fails Problem {
   claim if succeeds { merges_duplicates(result.line.places) }
   claim if succeeds {
     is_grouped(entries_in(result.line.places), households_in(result.line.places))
+  }
+
+  claim if succeeds {
+    is_named(entries_in(result.line.places), households_in(result.line.places))
   }
 
   claim if succeeds {
@@ -161,13 +166,26 @@ spec fn merges_duplicates(places: [Place]) -> Bool {
 spec fn entries_in(places: [Place]) -> [Entry] { places.map(place => place.entry) }
 spec fn households_in(places: [Place]) -> [Text] { places.map(place => place.household) }
 spec fn weights_in(places: [Place]) -> [Int] { places.map(place => place.weight) }
-spec fn links_in(entries: [Entry]) -> [List<Link>] { entries.map(entry => entry.links()) }
+
+// It doesn't call `Entry.links`, as the code does, so that the claims would catch a slip there.
+spec fn links_in(entries: [Entry]) -> [List<Link>] {
+  entries.map(entry => households.links_of(entry.address, entry.payment_token))
+}
 
 // Two entries are one household if shared addresses or tokens tie them together, and only then.
 spec fn is_grouped(entries: [Entry], names: [Text]) -> Bool {
   opaque
   names.size == entries.size and every a in 0..entries.size {
     every b in 0..entries.size { (names[a] == names[b]) == are_tied(links_in(entries), a, b) }
+  }
+}
+
+// A household is named by its lowest id. Its tickets come from that name, so if it had a choice of
+// names, extra entries would improve its odds without changing its weight.
+spec fn is_named(entries: [Entry], names: [Text]) -> Bool {
+  opaque
+  names.size == entries.size and every a, name in names {
+    name <= entries[a].id and any b, entry in entries { names[b] == name and entry.id == name }
   }
 }
 
@@ -263,17 +281,23 @@ fn drawn_places(
   lottery: Lottery,
 ) -> List<Place> {
   proved require entries.all_distinct(entry => entry.id)
+  proved require every b, entry in entries {
+    every a in 0..b { entries[a].id < entry.id }
+  }
+
   proved require past.all_distinct(release => release.number)
   claim is_permutation(result.map(place => place.entry), entries)
   claim result.all(place => place.status is :waiting | :ineligible(_))
   claim judges_eligibility(result, stock)
   claim merges_duplicates(result)
   claim is_grouped(entries_in(result), households_in(result))
+  claim is_named(entries_in(result), households_in(result))
   claim is_weighted(entries_in(result), weights_in(result), past, recent_releases)
   claim follows_tickets(households_in(result), weights_in(result), lottery)
 
   ids = entries.map(entry => entry.id)
   links = entries.map(entry => entry.links())
+  prove links == links_in(entries)
   household_of = households.group(links)
   weights = History(past, recent_releases).weights(links, household_of)
   prove every at, first in household_of { weights[first] == weights[at] and weights[at] >= 1 }
