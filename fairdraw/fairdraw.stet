@@ -511,7 +511,7 @@ pub proof fn entry_order_is_ignored(release: Release, shuffled: List<Entry>, pas
 }
 
 // `more` has the release's entries and any others at all, in any order. Nobody's result shows a
-// higher weight for them.
+// higher weight for them. The past is the same in both, so this says nothing of later releases.
 pub proof fn extra_entries_never_add_weight(
   release: Release,
   more: List<Entry>,

@@ -136,3 +136,41 @@ test "asking for what was never stocked isn't a loss" {
   record = Draw(release_of([("M", 1)], [entry_of("a", "XXL")]), []).record()
   expect record.results.map(past => past.outcome) == [:ineligible]
 }
+
+// The next three show today's answers to open questions in NOTES.md.
+test "a stranger's ineligible entries can join two loyal customers, and lower their weight" {
+  results = [("ann", Outcome.lost), ("bo", :lost), ("zed", :offered)].map(
+    ((id, outcome)) => PastResult { address: "{id} St", payment_token: "tok_{id}", outcome }
+  )
+  past = [PastRelease { number: 9, results }]
+  loyal = ["ann", "bo"].map(id => entry_of(id, "M"))
+  alone = Draw(release_of([("M", 2)], loyal), past).results()
+  expect alone.all(row => row.weight == 2 and row.status is :offered(_))
+
+  hostile =
+    ["ann", "bo"].map(id => Entry { ..entry_of(id, ""), id: "zed_{id}", payment_token: "tok_zed" })
+  joined = Draw(release_of([("M", 2)], loyal + hostile), past).results()
+  expect joined.all(row => row.weight == 1)
+  expect joined.count(row => row.status is :offered(_)) == 1
+}
+
+test "an extra entry at a neighbor's address shares the neighbor's loss next time" {
+  own = PastResult { address: "ann St", payment_token: "tok_ann", outcome: :ineligible }
+  neighbor = PastResult { address: "bo St", payment_token: "tok_bo", outcome: :lost }
+  var record = PastRelease { number: 9, results: [own, neighbor] }
+  next = release_of([("M", 1)], [entry_of("ann", "M")])
+  expect Draw(next, [record]).results()[0].weight == 1
+  record.results.push(PastResult { ..own, address: "bo St" })
+  expect Draw(next, [record]).results()[0].weight == 2
+}
+
+test "a spare address and card keep their losses if they sit out the household's win" {
+  main = PastResult { address: "ann St", payment_token: "tok_ann", outcome: :lost }
+  spare = PastResult { address: "spare St", payment_token: "tok_spare", outcome: :lost }
+  past = [
+    PastRelease { number: 8, results: [main, PastResult { ..spare, address: "ann St" }, spare] },
+    PastRelease { number: 9, results: [PastResult { ..main, outcome: :offered }] },
+  ]
+
+  expect Draw(release_of([("M", 1)], [entry_of("spare", "M")]), past).results()[0].weight == 2
+}

@@ -59,7 +59,8 @@ internal spec fn Entry.prefers(self, better: Variant, variant: Variant) -> Bool 
   any rank, choice in @choices { choice == better and not @choices[..rank + 1].has(variant) }
 }
 
-// An entry that could never have won is ineligible, so that it can't be used to collect losses.
+// An entry that could never have won is ineligible, so that it earns its household no loss. It
+// still shares a loss that another of the household's entries earns.
 internal fn Entry.fault(self, stock: Map<Variant, Size>) -> Fault? {
   claim if result is some(fault) { @has_fault(fault, stock) }
   claim if result is none {
