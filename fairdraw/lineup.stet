@@ -216,6 +216,8 @@ pub fn Lineup.hand_out(edit self, items: Map<Variant, Size>) {
     }
   }
 
+  // Each variant's turn jumps to its next taker, and the soonest turn goes first. So entries are
+  // served in order, without a visit to those in between.
   var left = copy items
   var turns = Heap.of(items.keys().map(variant => Turn { at: 0, variant }), is_sooner)
   loop {
