@@ -137,7 +137,21 @@ test "asking for what was never stocked isn't a loss" {
   expect record.results.map(past => past.outcome) == [:ineligible]
 }
 
-// The next three show today's answers to open questions in NOTES.md.
+test "a parcel locker or a placeholder makes one household, and another spelling doesn't" {
+  (one, other, offers) = each(
+    ("Locker 7, Central Station", "Locker 7, Central Station", 1),
+    ("N/A", "n/a", 1),
+    ("12 Elm St", "12 Elm Street", 2),
+  )
+
+  entries =
+    [("a", one), ("b", other)].map(((id, address)) => Entry { ..entry_of(id, "M"), address })
+  statuses = Draw(release_of([("M", 2)], entries), []).statuses()
+  expect statuses.count(status => status is :offered(_)) == offers
+}
+
+// The owner has accepted what the next three show. The shop checks each address, and the rule on
+// extra entries is about the release that they enter.
 test "a stranger's ineligible entries can join two loyal customers, and lower their weight" {
   results = [("ann", Outcome.lost), ("bo", :lost), ("zed", :offered)].map(
     ((id, outcome)) => PastResult { address: "{id} St", payment_token: "tok_{id}", outcome }
