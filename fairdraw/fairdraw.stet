@@ -13,6 +13,7 @@ import ./households { Link, are_tied }
 import ./lineup { Lineup, Place, held }
 import ./order { Lottery }
 import ./releases { quantity_of }
+import ./reruns
 
 pub type Release = releases.Release
 pub type Stock = releases.Stock
@@ -26,6 +27,7 @@ pub type Status = lineup.Status
 pub type PastRelease = history.PastRelease
 pub type PastResult = history.PastResult
 pub type Outcome = history.Outcome
+pub type Conflict = reruns.Conflict
 
 // A household is named by the lowest of its entries' ids.
 pub data EntryResult is Json { id: Text, household: Text, weight: Int, status: Status }
@@ -463,6 +465,12 @@ pub fn Draw.results(self) -> List<EntryResult> {
     status = if is_at_limit { Status.at_household_limit } else { place.status }
     EntryResult { id: place.entry.id, household: place.household, weight: place.weight, status }
   })
+}
+
+// Fails unless the results follow from `sent`, which are those that the shop last acted on. Call it
+// once every round of payments has been applied.
+pub fn Draw.check_sent(self, sent: [EntryResult]) fails Conflict {
+  if reruns.first_conflict(sent, @results()) is some(conflict) { fail conflict }
 }
 
 // Returns what later draws need to know of this one. Call it once the last offer has been made.

@@ -107,6 +107,17 @@ test "only an open offer can be paid or passed on" {
   expect draw.results() == before
 }
 
+test "a draw accepts its earlier results, and a rerun that lacks its payments is refused" {
+  var (draw, ids) = four_in_line()
+  first = draw.results()
+  draw.pass_on([ids[1]])
+  draw.mark_paid(ids[2])
+  draw.check_sent(first)
+
+  (rerun, _) = four_in_line()
+  expect rerun.check_sent(draw.results()) fails Conflict { place: 2, .. }
+}
+
 test "a draw's record gives more weight next time only to those who never had an offer" {
   var (draw, ids) = four_in_line()
   draw.mark_paid(ids[0])

@@ -1,0 +1,68 @@
+import ./lineup { Status }
+import ./releases { Variant }
+
+const moss = Variant { size: "M", color: "moss" }
+
+fn row_of(id: Str, status: Status = :waiting) -> EntryResult {
+  EntryResult { id, household: id, weight: 1, status }
+}
+
+fn rows_of(ids: Str) -> List<EntryResult> { ids.words().map(id => row_of(id)) }
+
+fn is_accepted(was: Status, now: Status) -> Bool {
+  first_conflict([row_of("a", was)], [row_of("a", now)]) is none
+}
+
+test "what each result may become" {
+  // The marks are for the same statuses, in the same order.
+  grid: List<(Status, Text)> = [
+    (:waiting, "yyyyy--"),
+    (:at_household_limit, "-y-----"),
+    (:offered(moss), "--yyy--"),
+    (:paid(moss), "---y---"),
+    (:unpaid(moss), "----y--"),
+    (:ineligible(:no_address), "-----y-"),
+    (:ineligible(:no_stocked_choice), "------y"),
+  ]
+
+  for (was, marks) in grid {
+    expect grid.map(((now, _)) => if is_accepted(was, now) { "y" } else { "-" }).join("") == marks
+  }
+}
+
+test "an offer can't change its size or its color" {
+  other = each(Variant { ..moss, size: "L" }, Variant { ..moss, color: "rust" })
+  was = each(Status.offered(moss), Status.paid(moss), Status.unpaid(moss))
+  now = each(Status.offered(other), Status.paid(other), Status.unpaid(other))
+  expect not is_accepted(was, now)
+}
+
+test "a place keeps its id, its household and its weight" {
+  was = EntryResult { ..row_of("b"), weight: 2 }
+  now = each(
+    EntryResult { ..was, id: "c" },
+    EntryResult { ..was, household: "a" },
+    EntryResult { ..was, weight: 1 },
+    EntryResult { ..was, weight: 3 },
+  )
+
+  expect first_conflict([row_of("a"), was], [row_of("a"), now])
+    == Conflict { place: 2, id: "b", sent: was, now }
+}
+
+test "an entry that's moved, added or removed conflicts at the first place that differs" {
+  (sent, now, place, id) = each(
+    ("a b c", "a c b", 2, "b"),
+    ("a b c", "a", 2, "b"),
+    ("a", "a b c", 2, "b"),
+    ("a a", "a", 2, "a"),
+    ("", "a", 1, "a"),
+    ("a", "", 1, "a"),
+  )
+
+  expect first_conflict(rows_of(sent), rows_of(now)) is some(conflict)
+    and conflict.place == place
+    and conflict.id == id
+}
+
+expect first_conflict([], []) is none
