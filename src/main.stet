@@ -1,4 +1,4 @@
-// fairdraw RELEASE [--past FILE]... [--payments FILE] [--print table|json|record]
+// fairdraw RELEASE [--past FILE]... [--payments FILE] [--sent FILE] [--print table|json|record]
 //
 // It saves nothing. Each run works the draw out again from the files that it's given.
 import cli
@@ -13,6 +13,7 @@ data Options {
   release: cli.File,
   past: List<cli.File>,    // a past release's record; give one for each
   payments: cli.File?,     // who has paid and who hasn't, in every round so far
+  sent: cli.File?,         // the JSON results that you last acted on; refuse to go back on them
   print: Output = :table,  // the results, or the record that later draws take as --past
 }
 
@@ -38,6 +39,14 @@ fn run_draw(options: Options) -> Draw {
   past = options.past.map(file => read_json<PastRelease>(file))
   var draw = Draw(release, past) catch problem { fail BadInput { message: "{problem}" } }
   if options.payments is some(file) { replay(edit draw, read_json<List<Round>>(file)) }
+  if options.sent is some(file) {
+    draw.check_sent(read_json<List<EntryResult>>(file)) catch fairdraw.Conflict(conflict) {
+      fail BadInput {
+        message: "the results don't follow from {file.path().display()} at {conflict}",
+      }
+    }
+  }
+
   draw
 }
 

@@ -3,6 +3,7 @@ import server/scenarios { CommandResult, run_command, write_file }
 
 const example_release: Str = embed "../example/release.json"
 const example_past: Str = embed "../example/past-11.json"
+const example_payments: Str = embed "../example/payments.json"
 
 fn with_example(scene: fn()) {
   scenarios.run(
@@ -138,5 +139,163 @@ test "a damaged release is either drawn or refused" (position: u16, byte: u8) wi
   with_example(() => {
     write_file("release", damaged)
     expect run_command("release").exit_code is 0 | 2
+  })
+}
+
+// Adds the example's payments, and its results before them ("first") and after them ("last").
+fn with_sent_results(scene: fn()) {
+  with_example(() => {
+    write_file("rounds", example_payments)
+    write_file("first", run_command("release --past past --print json").stdout)
+    write_file("last", run_command("release --past past --payments rounds --print json").stdout)
+    scene()
+  })
+}
+
+fn change_release(change: fn(edit Release)) {
+  var release = json.decode_strict<Release>(example_release)
+  change(edit release)
+  write_file("release", json.encode(release))
+}
+
+fn conflict_at(place: Str, sent: Str, now: Str) -> CommandResult {
+  refusal("the results don't follow from {place}: sent {sent}, but the draw now gives {now}")
+}
+
+test "results that follow from those sent print as they would without the check" with scenarios {
+  expected = """
+    place  entry  household  weight  result
+        1  cy     cy              1  paid for M moss
+        2  bo2    bo              1  didn't pay for M moss
+        3  bo     bo              1  at the household limit
+        4  bo3    bo              1  at the household limit
+        5  ann    ann             2  paid for L rust
+        6  dee    dee             2  offered M moss
+        7  flo    flo             1  ineligible: none of its choices was stocked
+        8  eli    eli             1  waiting
+    """
+
+  sent = each("first", "last")
+  is_reversed = each(false, true)
+  with_sent_results(() => {
+    if is_reversed { change_release((edit release) => release.entries.reverse()) }
+    command = "release --past past --payments rounds"
+    expect run_command("{command} --sent {sent}") == CommandResult { stdout: "{expected}\n" }
+    for output in Output.all {
+      expect run_command("{command} --sent {sent} --print {output.name}")
+        == run_command("{command} --print {output.name}")
+    }
+  })
+}
+
+test "a rerun that forgets a past file is refused, whatever it would print" with scenarios {
+  (sent, status) = each(("first", "offered L rust"), ("last", "paid for L rust"))
+  with_sent_results(() => {
+    for output in Output.all {
+      expect run_command("release --payments rounds --sent {sent} --print {output.name}")
+        == conflict_at(
+          "{sent} at place 5, ann",
+          sent: "ann (household ann, weight 2, {status})",
+          now: "flo (household flo, weight 1, ineligible: none of its choices was stocked)",
+        )
+    }
+  })
+}
+
+test "a rerun that forgets the payments is refused" with scenarios {
+  with_sent_results(() => {
+    expect run_command("release --past past --sent last") == conflict_at(
+      "last at place 1, cy",
+      sent: "cy (household cy, weight 1, paid for M moss)",
+      now: "cy (household cy, weight 1, offered M moss)",
+    )
+  })
+}
+
+test "a rerun that has an unpaid offer paid is refused" with scenarios {
+  with_sent_results(() => {
+    write_file("rounds", `[{"paid": ["ann", "bo2", "cy"]}]`)
+    expect run_command("release --past past --payments rounds --sent last") == conflict_at(
+      "last at place 2, bo2",
+      sent: "bo2 (household bo, weight 1, didn't pay for M moss)",
+      now: "bo2 (household bo, weight 1, paid for M moss)",
+    )
+  })
+}
+
+test "more stock is refused if it changes an offer" with scenarios {
+  with_sent_results(() => {
+    change_release((edit release) => release.stock[0].quantity = 3)
+    expect run_command("release --past past --sent first") == conflict_at(
+      "first at place 5, ann",
+      sent: "ann (household ann, weight 2, offered L rust)",
+      now: "ann (household ann, weight 2, offered M moss)",
+    )
+  })
+}
+
+test "more stock is accepted if every offer stands" with scenarios {
+  with_sent_results(() => {
+    change_release((edit release) => release.stock[1].quantity = 2)
+    run = run_command("release --past past --sent first")
+    expect run == run_command("release --past past")
+    expect run.stdout.contains("dee             2  offered L rust")
+  })
+}
+
+test "a rerun that has lost an entry is refused" with scenarios {
+  with_sent_results(() => {
+    change_release((edit release) => release.entries.retain(entry => entry.id != "eli"))
+    expect run_command("release --past past --sent first") == conflict_at(
+      "first at place 8, eli",
+      sent: "eli (household eli, weight 1, waiting)",
+      now: "no entry",
+    )
+  })
+}
+
+test "sent results that end early are refused at the draw's next entry" with scenarios {
+  (size, place, now) = each(
+    (7, "place 8, eli", "eli (household eli, weight 1, waiting)"),
+    (0, "place 1, cy", "cy (household cy, weight 1, offered M moss)"),
+  )
+
+  with_example(() => {
+    first = run_command("release --past past --print json").stdout
+    write_file("short", json.encode(json.decode_strict<List<EntryResult>>(first)[..size]))
+    expect run_command("release --past past --sent short")
+      == conflict_at("short at {place}", sent: "no entry", now: now)
+  })
+}
+
+test "sent results that are missing or given twice are refused" with scenarios {
+  with_sent_results(() => {
+    expect run_command("release --past past --sent nowhere")
+      == refusal("nowhere: no such file or folder")
+    expect run_command("release --past past --sent first --sent first")
+      == refusal("--sent was given twice (see --help)")
+  })
+}
+
+test "sent results that are empty or in another form are refused" with scenarios {
+  with_example(() => {
+    first = run_command("release --past past --print json").stdout
+    wrong: List<Text> = [
+      "",
+      "null",
+      example_past,
+      example_payments,
+      run_command("release --past past").stdout,
+      first.trim_suffix("]\n"),
+      first + first,
+      first.replace(`"weight": 1,`, ""),
+      first.replace(`"weight": 1,`, `"weight": 1, "note": "",`),
+    ]
+
+    for contents in wrong {
+      write_file("wrong", contents)
+      run = run_command("release --past past --sent wrong")
+      expect run.exit_code == 2 and run.stdout == "" and run.stderr.starts_with("fairdraw: wrong: ")
+    }
   })
 }
