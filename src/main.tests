@@ -299,3 +299,39 @@ test "sent results that are empty or in another form are refused" with scenarios
     }
   })
 }
+
+test "printed results are accepted whatever an id, a size or a color holds" (name: Text)
+    with scenarios {
+  // These have to be escaped, or might be trimmed or normalized on the way back.
+  odd = "\u{feff} {name}\\\"[,:\u{0}\r\n\u{2028}e\u{301}\u{1f600} \\"
+  with_example(() => {
+    change_release((edit release) => {
+      release.stock.push(fairdraw.Stock { size: odd, color: name, quantity: 1 })
+      release.entries[0].id = odd
+      release.entries[0].choices = [fairdraw.Variant { size: odd, color: name }]
+    })
+
+    printed = run_command("release --print json").stdout
+    write_file("sent", printed)
+    expect run_command("release --sent sent --print json") == CommandResult { stdout: printed }
+  })
+}
+
+// A shop's sent results may have been printed by an older build, so their form mustn't drift.
+test "results that were printed before there was a --sent are accepted" with scenarios {
+  kept = [
+    `{"id":"cy","household":"cy","weight":1,"status":{"paid":{"size":"M","color":"moss"}}}`,
+    `{"id":"bo2","household":"bo","weight":1,"status":{"unpaid":{"size":"M","color":"moss"}}}`,
+    `{"id":"bo","household":"bo","weight":1,"status":"at_household_limit"}`,
+    `{"id":"bo3","household":"bo","weight":1,"status":"at_household_limit"}`,
+    `{"id":"ann","household":"ann","weight":2,"status":{"paid":{"size":"L","color":"rust"}}}`,
+    `{"id":"dee","household":"dee","weight":2,"status":{"offered":{"size":"M","color":"moss"}}}`,
+    `{"id":"flo","household":"flo","weight":1,"status":{"ineligible":"no_stocked_choice"}}`,
+    `{"id":"eli","household":"eli","weight":1,"status":"waiting"}`,
+  ]
+
+  with_sent_results(() => {
+    write_file("kept", "[{kept.join(",")}]")
+    expect run_command("release --past past --payments rounds --sent kept").exit_code == 0
+  })
+}

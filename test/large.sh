@@ -49,3 +49,14 @@ awk 'BEGIN { print "[" }
 "$PROGRAM" second.json --past past.json --payments payments.json > results
 expect_rows 2000 '$6 == "pay"'
 expect_rows 2000 '$5 == "offered"'
+
+# The first offers are accepted after all of those rounds.
+"$PROGRAM" second.json --past past.json --print json > sent.json
+"$PROGRAM" second.json --past past.json --payments payments.json --sent sent.json > checked
+cmp results checked
+
+# A rerun that forgets the past is refused.
+code=0
+"$PROGRAM" second.json --sent sent.json > refused 2> message || code=$?
+[ "$code" -eq 2 ] && [ ! -s refused ] && grep -q "don't follow from sent.json at place" message ||
+  { echo "a rerun without the past wasn't refused"; exit 1; }

@@ -153,12 +153,14 @@ fn any_past(edit rng: random.Rng) -> List<PastRelease> {
 }
 
 // Pays or passes on offers at random until none is open, and compares the two after each round.
+// The draw has to accept the results of every round so far.
 fn settle_offers(
   edit draw: Draw,
   edit rows: List<EntryResult>,
   release: Release,
   edit rng: random.Rng,
 ) {
+  var sent: List<List<EntryResult>> = [rows]
   while rows.any(row => row.status is :offered(_)) {
     var unpaid = List<Text>()
     for edit row in rows {
@@ -180,6 +182,8 @@ fn settle_offers(
     draw.pass_on(unpaid)
     make_offers(edit rows, release)
     expect draw.results() == rows
+    sent.push(rows)
+    for earlier in sent { draw.check_sent(earlier) }
   }
 }
 
@@ -196,6 +200,46 @@ test "a draw of shuffled input matches the model after every round of payments" 
   expect draw.results() == rows
 
   settle_offers(edit draw, edit rows, release, edit rng)
+}
+
+fn breaks_word(was: EntryResult, now: EntryResult) -> Bool {
+  (was.id, was.household, was.weight) != (now.id, now.household, now.weight)
+    or (was.status is :offered(item)
+      and not [Status.offered(item), Status.paid(item), Status.unpaid(item)].has(now.status))
+    or (was.status is :paid(_) | :unpaid(_) | :ineligible(_) | :at_household_limit
+      and now.status != was.status)
+    or (was.status is :waiting and now.status is :ineligible(_))
+}
+
+fn first_broken_place(sent: [EntryResult], now: [EntryResult]) -> Int? {
+  for at in 0..max(sent.size, now.size) {
+    if at == sent.size or at == now.size or breaks_word(sent[at], now[at]) { return at + 1 }
+  }
+
+  none
+}
+
+test "a rerun with a slip in its input is refused just where the model says" (world: u32) {
+  var rng = random.new(world)
+  var release = any_release(edit rng), past = any_past(edit rng)
+  sent = Draw(release, past).results()
+  match rng.below(5) {
+    0 => _ = past.pop()
+    1 => _ = release.entries.pop()
+    2 => release.entries.push(Entry {
+      id: "late",
+      address: "x",
+      payment_token: "x",
+      choices: variants,
+    })
+    3 => release.stock[rng.below(3)].quantity = rng.below(4)
+    else => release.household_limit = 1 + rng.below(3)
+  }
+
+  rerun = Draw(release, past)
+  var refused_at: Int? = none
+  rerun.check_sent(sent) catch conflict { refused_at = conflict.place }
+  expect refused_at == first_broken_place(sent, rerun.results())
 }
 
 // Works the record out from the model's rows.
