@@ -470,7 +470,27 @@ pub fn Draw.results(self) -> List<EntryResult> {
 // Fails unless the results follow from `sent`, which are those that the shop last acted on. Call it
 // once every round of payments has been applied.
 pub fn Draw.check_sent(self, sent: [EntryResult]) fails Conflict {
+  claim never panics
+  claim terminates
+  claim succeeds == reruns.follows(sent, @results())
+  claim if fails Conflict(conflict) { reruns.is_first(conflict, sent, @results()) }
+
+  // Whoever was told of an offer still has that one, and what was settled stays as it was.
+  claim if succeeds {
+    every was in sent {
+      @positions.get(was.id) is some(at) and keeps_offer(was.status, @line.places[at].status)
+    }
+  }
+
   if reruns.first_conflict(sent, @results()) is some(conflict) { fail conflict }
+}
+
+spec fn keeps_offer(was: Status, now: Status) -> Bool {
+  match was {
+    :offered(variant) => now.holds(variant) or now == :unpaid(variant)
+    :paid(_) | :unpaid(_) => now == was
+    :waiting | :at_household_limit | :ineligible(_) => true
+  }
 }
 
 // Returns what later draws need to know of this one. Call it once the last offer has been made.

@@ -20,7 +20,38 @@ fn describe(found: EntryResult?) -> Text {
   "{row.id} (household {row.household}, weight {row.weight}, {row.status})"
 }
 
+pub spec fn follows(sent: [EntryResult], now: [EntryResult]) -> Bool {
+  now.size == sent.size and every at in 0..sent.size { follows_at(sent, now, at) }
+}
+
+// It shares nothing with `can_follow`, so that the claims would catch a slip there.
+spec fn follows_at(sent: [EntryResult], now: [EntryResult], at: Int) -> Bool {
+  was = sent.get(at) else return false
+  row = now.get(at) else return false
+  (row.id == was.id and row.household == was.household and row.weight == was.weight)
+    and (if was.status is :offered(variant) {
+      row.status is :offered(item) | :paid(item) | :unpaid(item) and item == variant
+    })
+    and (if was.status is :paid(_) | :unpaid(_) | :ineligible(_) | :at_household_limit {
+      row.status == was.status
+    })
+    and not (was.status is :waiting and row.status is :ineligible(_))
+}
+
+// It's at the first place that doesn't follow, and holds what each side has there.
+pub spec fn is_first(conflict: Conflict, sent: [EntryResult], now: [EntryResult]) -> Bool {
+  at = conflict.place - 1
+  not follows_at(sent, now, at)
+    and (every earlier in 0..at { follows_at(sent, now, earlier) })
+    and conflict.sent == sent.get(at)
+    and conflict.now == now.get(at)
+    and (conflict.sent else conflict.now)?.id == conflict.id
+}
+
 pub fn first_conflict(sent: [EntryResult], now: [EntryResult]) -> Conflict? {
+  claim (result is none) == follows(sent, now)
+  claim if result is some(conflict) { is_first(conflict, sent, now) }
+
   for at, was in sent {
     if now.get(at) is some(row) and can_follow(was, row) { continue }
     return Conflict { place: at + 1, id: was.id, sent: was, now: now.get(at) }
