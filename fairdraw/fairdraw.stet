@@ -538,6 +538,29 @@ pub proof fn entry_order_is_ignored(release: Release, shuffled: List<Entry>, pas
   }
 }
 
+// With `entry_order_is_ignored`, the next two say that a rerun accepts the results that it had
+// after any earlier round.
+pub proof fn own_results_are_accepted(draw: Draw) {
+  claim if draw.results() returns sent { draw.check_sent(sent) succeeds }
+}
+
+pub proof fn accepted_results_stay_accepted(before: Draw, after: Draw, sent: [EntryResult]) {
+  // Draw claims this of every method.
+  require keeps_promises(before.line, after.line)
+  claim if before.check_sent(sent) succeeds { after.check_sent(sent) succeeds }
+
+  // A household that's at its limit stays there.
+  prove every household: Text {
+    lineup.offers_to(after.line.places, household)
+      >= lineup.offers_to(before.line.places, household)
+  }
+
+  if before.results() returns earlier and after.results() returns later {
+    prove reruns.follows(earlier, later)
+    prove if reruns.follows(sent, earlier) { reruns.follows(sent, later) }
+  }
+}
+
 // `more` has the release's entries and any others at all, in any order. Nobody's result shows a
 // higher weight for them. The past is the same in both, so this says nothing of later releases.
 pub proof fn extra_entries_never_add_weight(
