@@ -4,15 +4,18 @@
 None.
 
 ## Rules that always hold
-1. The shop never has more offers open or paid for a size and color than it has in stock.
+1. The shop never has more offers open or paid for a size and color than it has in stock, as the rounds have changed it.
 2. No household gets more offers than the limit, however many entries it makes.
 3. Nobody is offered a size and color that they didn't choose.
 4. Extra entries never increase a household's weight in the release that they enter.
 5. The same seed gives the same winners, however the entries are ordered.
-6. Nobody is skipped: stock, and each unpaid offer, goes to the first in the drawn order who can take it.
+6. Nobody is skipped: each free item goes to the first in the drawn order who can take it, and none stays free while there is one.
 7. Every entry gets exactly one result.
-8. A run that accepts the sent results never takes back or changes an offer or a payment that they show.
+8. A run that accepts the sent results never takes back or changes an offer or a payment that they show, except by a refund or a strike in its payments.
 9. Results that were printed for the same release and past are always accepted, however many rounds have been added to the payments since, and however the entries are ordered.
+10. A household that's been struck out never gets another offer in that release, and never earns a loss from it.
+11. No offer is withdrawn unless its household was struck out, and no payment is undone unless it was refunded.
+12. A round that's refused leaves the draw as it was.
 
 ## Other rules
 - Two spellings of an address may differ only in case, spacing, punctuation and Unicode form. Look-alike letters and digits from different scripts don't match.
@@ -27,8 +30,11 @@ None.
 - An entry gets at most one offer, ever, whatever the household limit. It isn't moved up if a better choice is freed later.
 - An item that nobody can take stays unsold.
 - Only an open offer can be paid or passed on, so a late or repeated payment is refused. An id that's repeated in one list of unpaid offers counts once.
-- A past release is one loss for a household that had an eligible entry and no offer. Sitting one out neither adds a loss nor clears one.
+- An entry may pay and be refunded in one round. Refunding it again in a later round is refused.
+- A stock that has fallen to 0 can be raised again. A change of 0 is accepted, and counts as naming that stock. A change is refused if it takes a stock above 2^56, the most that a release can list.
+- `--print stock` has a row for a stock line of 0 too, with those who chose it and are waiting.
+- A past release is one loss for a household that had an eligible entry and no offer, and wasn't struck out. Sitting one out neither adds a loss nor clears one.
 - The draw is refused if an entry's id, a stock line's variant or a past release's number is repeated, or if a past release's number isn't below this one's. A blank seed and a limit of 0 are refused too, and the command refuses a JSON field that it doesn't know, or a repeat of any option but `--past`.
 - Sent results are read and checked last, so a mistake in another file, or a payment that can't be applied, is what's reported.
-- Only the results are compared with those sent. A change that leaves them standing is accepted, such as more stock that goes to someone who was waiting, or a corrected address.
+- Only the results are compared with those sent. A change that leaves them standing is accepted, such as more stock that goes to someone who was waiting, or a corrected address. So `--sent` doesn't notice a write-off that's dropped from the payments, if the item stays free or goes to someone who was waiting.
 - A `--sent` file that holds `[]` is the results of a release with no entries. It doesn't mean that nothing has been sent yet.
