@@ -14,6 +14,7 @@ import ./lineup { Lineup, Place, held }
 import ./order { Lottery }
 import ./releases { quantity_of }
 import ./reruns
+import ./rounds { Plan }
 
 pub type Release = releases.Release
 pub type Stock = releases.Stock
@@ -28,21 +29,11 @@ pub type PastRelease = history.PastRelease
 pub type PastResult = history.PastResult
 pub type Outcome = history.Outcome
 pub type Conflict = reruns.Conflict
+pub type Round = rounds.Round
+pub type Refusal = rounds.Refusal
 
 // A household is named by the lowest of its entries' ids.
 pub data EntryResult is Json { id: Text, household: Text, weight: Int, status: Status }
-
-// Why news of a payment was refused. Each case holds the entry's id.
-pub type Refusal = unknown_entry(Text) | no_open_offer(Text)
-
-Refusal is Shown {
-  fn text(self) -> Text {
-    match self {
-      :unknown_entry(id) => "no entry has the id {id}"
-      :no_open_offer(id) => "entry {id} has no open offer"
-    }
-  }
-}
 
 pub type Draw { number: Int, stock: Map<Variant, Size>, line: Lineup, positions: Map<Text, Size> }
   // No variant has more offers open or paid than were stocked.
@@ -338,6 +329,15 @@ fn positions_by_id(places: [Place]) -> Map<Text, Size> {
   positions
 }
 
+// Applies a round's news, and then offers all the free items down the drawn order together.
+pub fn Draw.apply(edit self, round: Round) fails Refusal {
+  claim if fails { identical(self, old self) }
+
+  plan = Plan(round, @line.places, @positions)
+  @line.settle(plan.statuses)
+  @line.hand_out(plan.freed())
+}
+
 // Records that an entry has paid for its open offer.
 pub fn Draw.mark_paid(edit self, id: Str) fails Refusal {
   claim never panics
@@ -355,10 +355,10 @@ pub fn Draw.mark_paid(edit self, id: Str) fails Refusal {
     }
   }
 
-  _ = @line.close(@open_offer_of(id), is_paid: true)
+  @apply(Round { paid: [id] })
 }
 
-// Withdraws these unpaid offers together, and offers their items down the drawn order. An id that's
+// Ends these unpaid offers together, and offers their items down the drawn order. An id that's
 // repeated counts once.
 pub fn Draw.pass_on(edit self, unpaid: [Text]) fails Refusal {
   claim never panics
@@ -390,44 +390,7 @@ pub fn Draw.pass_on(edit self, unpaid: [Text]) fails Refusal {
     }
   }
 
-  lapsed = unpaid.map(id => @open_offer_of(id))
-  var freed = Map<Variant, Size>()
-  for done, at in lapsed {
-    invariant keeps_promises(old @line, @line)
-    invariant every each, place in @line.places {
-      if lapsed[..done].has(each) {
-        place.status is :unpaid(_)
-      } else {
-        place.status == (old @line).places[each].status
-      }
-    }
-
-    invariant every household: Text {
-      lineup.offers_to(@line.places, household) == lineup.offers_to(old @line.places, household)
-    }
-
-    invariant every variant: Variant {
-      held(@line.places, variant) + quantity_of(freed, variant) == held(old @line.places, variant)
-    }
-
-    if @line.places[at].status is :unpaid(_) { continue }
-    variant = @line.close(at, is_paid: false)
-    freed[variant] = quantity_of(freed, variant) + 1
-  }
-
-  @line.hand_out(freed)
-}
-
-// Returns the position of an entry, which has to have an open offer.
-fn Draw.open_offer_of(self, id: Str) -> Size {
-  claim succeeds == has_open_offer(@line.places, id)
-  claim if succeeds {
-    @line.places.get(result) is some(place) and place.entry.id == id and place.status is :offered(_)
-  }
-
-  at = @positions.get(id) else fail Refusal.unknown_entry(id)
-  if @line.places[at].status is not :offered(_) { fail Refusal.no_open_offer(id) }
-  at
+  @apply(Round { unpaid })
 }
 
 // Returns a result for every entry, in the order drawn.

@@ -107,6 +107,18 @@ test "only an open offer can be paid or passed on" {
   expect draw.results() == before
 }
 
+test "a round that's refused leaves the draw as it was" {
+  var (draw, ids) = four_in_line()
+  before = draw.results()
+  round = Round { paid: [ids[0]], unpaid: [ids[1]] }
+  expect draw.apply(Round { ..round, paid: [ids[0], ids[0]] }) fails :no_open_offer(_)
+  expect draw.apply(Round { ..round, unpaid: [ids[1], ids[0]] }) fails :no_open_offer(_)
+  expect draw.results() == before
+
+  draw.apply(round)
+  expect draw.statuses() == [:paid(red("M")), :unpaid(red("L")), :offered(red("L")), :waiting]
+}
+
 test "a draw accepts its earlier results, and a rerun that lacks its payments is refused" {
   var (draw, ids) = four_in_line()
   first = draw.results()

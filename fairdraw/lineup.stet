@@ -310,28 +310,10 @@ fn Lineup.first_taker(edit self, variant: Variant) -> Size? {
   none
 }
 
-// Ends an open offer, and returns its item. An unpaid offer still counts against the household.
-pub fn Lineup.close(edit self, at: Size, is_paid: Bool) -> Variant {
-  require at < @places.size
-  proved require @places[at].status is :offered(_)
-  claim (old @places)[at].status == :offered(result)
-  claim @limit == old @limit
-  claim @places == (old @places).with_item_at(at, Place {
-    ..(old @places)[at],
-    status: if is_paid { :paid(result) } else { :unpaid(result) },
-  })
-
-  claim every other: Variant {
-    held(@places, other) == held(old @places, other) - Int(other == result and not is_paid)
-  }
-
-  claim every household: Text {
-    offers_to(@places, household) == offers_to(old @places, household)
-  }
-
-  :offered(variant) = copy @places[at].status else panic("only an open offer can be closed")
-  @places[at].status = if is_paid { :paid(variant) } else { :unpaid(variant) }
-  variant
+// Gives the places at these positions their new statuses. An offer that has ended still counts
+// against its household.
+pub fn Lineup.settle(edit self, statuses: Map<Size, Status>) {
+  for at, status in statuses { @places[at].status = status }
 }
 
 fn Lineup.best_offer(self, at: Size, items: Map<Variant, Size>) -> Variant? {

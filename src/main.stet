@@ -2,7 +2,7 @@
 //
 // It saves nothing. Each run works the draw out again from the files that it's given.
 import cli
-import fairdraw { Draw, EntryResult, PastRelease, Release }
+import fairdraw { Draw, EntryResult, PastRelease, Release, Round }
 import io
 import json { Json }
 import system
@@ -20,9 +20,6 @@ data Options {
 Options is cli.Cli { release as "RELEASE", print as "--print" }
 
 type Output = table | json | record
-
-// The ids of the entries that paid, and of those whose time to pay ran out.
-data Round is Json { paid: List<Text> = [], unpaid: List<Text> = [] }
 
 data BadInput { message: Text }
 
@@ -52,10 +49,7 @@ fn run_draw(options: Options) -> Draw {
 
 fn replay(edit draw: Draw, rounds: [Round]) {
   for at, round in rounds {
-    {
-      for id in round.paid { draw.mark_paid(id) }
-      draw.pass_on(round.unpaid)
-    } catch refusal {
+    draw.apply(round) catch refusal {
       fail BadInput { message: "payments, round {at + 1}: {refusal}" }
     }
   }

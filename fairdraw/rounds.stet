@@ -1,0 +1,72 @@
+// The news that a shop gives a draw once offers are out, and what it means for each entry.
+import json { Json }
+import ./lineup { Place, Status }
+import ./releases { Variant, quantity_of }
+
+// Its lists are applied in this order, and only then are the free items offered.
+pub data Round is Json {
+  paid: List<Text> = [],    // These entries paid for their open offers.
+  unpaid: List<Text> = [],  // Their time to pay ran out.
+}
+
+// Why a round was refused. A Text is an entry's id.
+pub type Refusal = unknown_entry(Text) | no_open_offer(Text)
+
+Refusal is Shown {
+  fn text(self) -> Text {
+    match self {
+      :unknown_entry(id) => "no entry has the id {id}"
+      :no_open_offer(id) => "entry {id} has no open offer"
+    }
+  }
+}
+
+// What a round would do to the entries. It's worked out beside the draw, so that a round can be
+// refused at its last step with nothing to undo, and without the cost of copying the draw.
+pub data Plan {
+  statuses: Map<Size, Status> = Map(),  // It has only the places that change.
+}
+
+pub fn Plan.new(round: Round, places: [Place], positions: Map<Text, Size>) -> Plan {
+  var plan = Plan {}
+  plan.pay(round.paid, places, positions)
+  plan.lapse(round.unpaid, places, positions)
+  plan
+}
+
+fn Plan.pay(edit self, ids: [Text], places: [Place], positions: Map<Text, Size>) {
+  for id in ids {
+    at = position_of(id, positions)
+    :offered(variant) = @status_at(at, places) else fail Refusal.no_open_offer(id)
+    @statuses[at] = :paid(variant)
+  }
+}
+
+fn Plan.lapse(edit self, ids: [Text], places: [Place], positions: Map<Text, Size>) {
+  for id in ids {
+    at = position_of(id, positions)
+    if @statuses.get(at) is some(:unpaid(_)) { continue }
+    :offered(variant) = @status_at(at, places) else fail Refusal.no_open_offer(id)
+    @statuses[at] = :unpaid(variant)
+  }
+}
+
+fn position_of(id: Str, positions: Map<Text, Size>) -> Size {
+  positions.get(id) else fail Refusal.unknown_entry(id)
+}
+
+fn Plan.status_at(self, at: Size, places: [Place]) -> Status {
+  require at < places.size
+
+  @statuses.get(at) else places[at].status
+}
+
+// Counts the items that would be free again.
+pub fn Plan.freed(self) -> Map<Variant, Size> {
+  var freed = Map<Variant, Size>()
+  for _, status in @statuses {
+    if status is :unpaid(variant) { freed[variant] = quantity_of(freed, variant) + 1 }
+  }
+
+  freed
+}
