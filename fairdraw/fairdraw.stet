@@ -48,7 +48,7 @@ pub type Draw { number: Int, stock: Map<Variant, Size>, line: Lineup, positions:
   }
   // An id finds its own entry, and no other.
   claim is_indexed(@line.places, @positions)
-  // The order, the households, the weights and the limits never change, and no offer is undone.
+  // The order, the households, the weights and the limits never change, and no offer is forgotten.
   claim every method {
     @number == old @number and identical(@stock, old @stock) and keeps_promises(old @line, @line)
   }
@@ -64,12 +64,13 @@ spec fn keeps_promises(before: Lineup, after: Lineup) -> Bool {
     }
 }
 
-// An unpaid offer has to stay on the books, since the household limit counts it.
+// An offer that has ended has to stay on the books, since the household limit counts it.
 spec fn can_become(was: Status, now: Status) -> Bool {
   match was {
     :waiting => now is :waiting | :offered(_)
     :offered(variant) => now.offer() == variant
-    :paid(_) | :unpaid(_) | :ineligible(_) | :at_household_limit => now == was
+    :paid(variant) => now == was or now == :refunded(variant)
+    :unpaid(_) | :refunded(_) | :ineligible(_) | :at_household_limit => now == was
   }
 }
 
@@ -216,7 +217,7 @@ spec fn judges_eligibility(places: [Place], stock: Map<Variant, Size>) -> Bool {
     match place.status {
       :ineligible(fault) => place.entry.has_fault(fault, stock)
       :waiting | :offered(_) => every fault: Fault { not place.entry.has_fault(fault, stock) }
-      :paid(_) | :unpaid(_) | :at_household_limit => false
+      else => false
     }
   }
 }
@@ -438,7 +439,7 @@ pub fn Draw.check_sent(self, sent: [EntryResult]) fails Conflict {
   claim succeeds == reruns.follows(sent, @results())
   claim if fails Conflict(conflict) { reruns.is_first(conflict, sent, @results()) }
 
-  // Whoever was told of an offer still has that one, and what was settled stays as it was.
+  // Whoever was told of an offer still has that one, and only a refund follows a payment.
   claim if succeeds {
     every was in sent {
       @positions.get(was.id) is some(at) and keeps_offer(was.status, @line.places[at].status)
@@ -450,8 +451,10 @@ pub fn Draw.check_sent(self, sent: [EntryResult]) fails Conflict {
 
 spec fn keeps_offer(was: Status, now: Status) -> Bool {
   match was {
-    :offered(variant) => now.holds(variant) or now == :unpaid(variant)
-    :paid(_) | :unpaid(_) => now == was
+    :offered(variant) =>
+      now.holds(variant) or (now is :unpaid(item) | :refunded(item) and item == variant)
+    :paid(variant) => now == was or now == :refunded(variant)
+    :unpaid(_) | :refunded(_) => now == was
     :waiting | :at_household_limit | :ineligible(_) => true
   }
 }
@@ -482,7 +485,7 @@ fn outcome_of(status: Status) -> Outcome {
   match status {
     :ineligible(_) => :ineligible
     :waiting | :at_household_limit => :lost
-    :offered(_) | :paid(_) | :unpaid(_) => :offered
+    :offered(_) | :paid(_) | :unpaid(_) | :refunded(_) => :offered
   }
 }
 

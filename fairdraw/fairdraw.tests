@@ -119,6 +119,34 @@ test "a round that's refused leaves the draw as it was" {
   expect draw.statuses() == [:paid(red("M")), :unpaid(red("L")), :offered(red("L")), :waiting]
 }
 
+test "a refund frees one item, even in the round of its payment or with its id repeated" {
+  var (draw, ids) = four_in_line()
+  draw.apply(Round { paid: [ids[0]], refunded: [ids[0], ids[0]] })
+  expect draw.statuses() == [:refunded(red("M")), :offered(red("L")), :offered(red("M")), :waiting]
+}
+
+test "only a payment that stands can be refunded" {
+  var (draw, ids) = four_in_line()
+  draw.apply(each(Round { paid: [ids[0]], refunded: [ids[0]] }, Round { unpaid: [ids[0]] }))
+  before = draw.results()
+  expect draw.apply(Round {
+    paid: [ids[1]],
+    refunded: [ids[1], ids[each(0, 2, 3)]],
+  }) fails :no_payment(_)
+
+  expect draw.apply(Round { refunded: ["nobody"] }) fails :unknown_entry("nobody")
+  expect draw.results() == before
+}
+
+test "a refunded offer still uses up the household limit, and is recorded as offered" {
+  entries = ["a", "b"].map(id => Entry { ..entry_of(id, "M"), address: "one St" })
+  var draw = Draw(release_of([("M", 1)], entries), [])
+  winner = draw.results()[0].id
+  draw.apply(Round { paid: [winner], refunded: [winner] })
+  expect draw.statuses() == [:refunded(red("M")), :at_household_limit]
+  expect draw.record().results[0].outcome == :offered
+}
+
 test "a draw accepts its earlier results, and a rerun that lacks its payments is refused" {
   var (draw, ids) = four_in_line()
   first = draw.results()

@@ -9,6 +9,7 @@ pub type Status =
   | offered(Variant)
   | paid(Variant)
   | unpaid(Variant)
+  | refunded(Variant)
 
 Status is Json
 
@@ -21,6 +22,7 @@ Status is Shown {
       :offered(variant) => "offered {variant}"
       :paid(variant) => "paid for {variant}"
       :unpaid(variant) => "didn't pay for {variant}"
+      :refunded(variant) => "refunded for {variant}"
     }
   }
 }
@@ -31,12 +33,14 @@ pub data Place { entry: Entry, household: Text, weight: Int, status: Status }
 // Returns what the entry was offered, whatever became of that offer.
 pub fn Status.offer(self) -> Variant? {
   match self {
-    :offered(variant) | :paid(variant) | :unpaid(variant) => variant
+    :offered(item) | :paid(item) | :unpaid(item) | :refunded(item) => item
     :ineligible(_) | :waiting | :at_household_limit => none
   }
 }
 
-pub spec fn Status.had_offer(self) -> Bool { self is :offered(_) | :paid(_) | :unpaid(_) }
+pub spec fn Status.had_offer(self) -> Bool {
+  self is :offered(_) | :paid(_) | :unpaid(_) | :refunded(_)
+}
 
 pub spec fn Status.holds(self, variant: Variant) -> Bool {
   self is :offered(item) | :paid(item) and item == variant

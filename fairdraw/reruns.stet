@@ -30,9 +30,13 @@ spec fn follows_at(sent: [EntryResult], now: [EntryResult], at: Int) -> Bool {
   row = now.get(at) else return false
   (row.id == was.id and row.household == was.household and row.weight == was.weight)
     and (if was.status is :offered(variant) {
-      row.status is :offered(item) | :paid(item) | :unpaid(item) and item == variant
+      row.status is :offered(item) | :paid(item) | :unpaid(item) | :refunded(item)
+        and item == variant
     })
-    and (if was.status is :paid(_) | :unpaid(_) | :ineligible(_) | :at_household_limit {
+    and (if was.status is :paid(variant) {
+      row.status is :paid(item) | :refunded(item) and item == variant
+    })
+    and (if was.status is :unpaid(_) | :refunded(_) | :ineligible(_) | :at_household_limit {
       row.status == was.status
     })
     and not (was.status is :waiting and row.status is :ineligible(_))
@@ -67,6 +71,7 @@ fn can_follow(was: EntryResult, now: EntryResult) -> Bool {
     // Any number of rounds may have passed, so it may have had an offer and settled it since.
     :waiting => now.status is not :ineligible(_)
     :offered(variant) => now.status.offer() == variant
-    :paid(_) | :unpaid(_) | :ineligible(_) | :at_household_limit => now.status == was.status
+    :paid(variant) => now.status == was.status or now.status == :refunded(variant)
+    :unpaid(_) | :refunded(_) | :ineligible(_) | :at_household_limit => now.status == was.status
   }
 }

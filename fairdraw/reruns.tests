@@ -16,13 +16,14 @@ fn is_accepted(was: Status, now: Status) -> Bool {
 test "what each result may become" {
   // The marks are for the same statuses, in the same order.
   grid: List<(Status, Text)> = [
-    (:waiting, "yyyyy--"),
-    (:at_household_limit, "-y-----"),
-    (:offered(moss), "--yyy--"),
-    (:paid(moss), "---y---"),
-    (:unpaid(moss), "----y--"),
-    (:ineligible(:no_address), "-----y-"),
-    (:ineligible(:no_stocked_choice), "------y"),
+    (:waiting, "yyyyyy--"),
+    (:at_household_limit, "-y------"),
+    (:offered(moss), "--yyyy--"),
+    (:paid(moss), "---y-y--"),
+    (:unpaid(moss), "----y---"),
+    (:refunded(moss), "-----y--"),
+    (:ineligible(:no_address), "------y-"),
+    (:ineligible(:no_stocked_choice), "-------y"),
   ]
 
   for (was, marks) in grid {
@@ -32,8 +33,13 @@ test "what each result may become" {
 
 test "an offer can't change its size or its color" {
   other = each(Variant { ..moss, size: "L" }, Variant { ..moss, color: "rust" })
-  was = each(Status.offered(moss), Status.paid(moss), Status.unpaid(moss))
-  now = each(Status.offered(other), Status.paid(other), Status.unpaid(other))
+  was = each(Status.offered(moss), Status.paid(moss), Status.unpaid(moss), Status.refunded(moss))
+  now = each(
+    Status.offered(other),
+    Status.paid(other),
+    Status.unpaid(other),
+    Status.refunded(other),
+  )
   expect not is_accepted(was, now)
 }
 

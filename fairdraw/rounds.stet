@@ -5,18 +5,20 @@ import ./releases { Variant, quantity_of }
 
 // Its lists are applied in this order, and only then are the free items offered.
 pub data Round is Json {
-  paid: List<Text> = [],    // These entries paid for their open offers.
-  unpaid: List<Text> = [],  // Their time to pay ran out.
+  paid: List<Text> = [],      // These entries paid for their open offers.
+  unpaid: List<Text> = [],    // Their time to pay ran out.
+  refunded: List<Text> = [],  // They had paid, in this round or an earlier one.
 }
 
 // Why a round was refused. A Text is an entry's id.
-pub type Refusal = unknown_entry(Text) | no_open_offer(Text)
+pub type Refusal = unknown_entry(Text) | no_open_offer(Text) | no_payment(Text)
 
 Refusal is Shown {
   fn text(self) -> Text {
     match self {
       :unknown_entry(id) => "no entry has the id {id}"
       :no_open_offer(id) => "entry {id} has no open offer"
+      :no_payment(id) => "entry {id} has no payment to refund"
     }
   }
 }
@@ -31,6 +33,7 @@ pub fn Plan.new(round: Round, places: [Place], positions: Map<Text, Size>) -> Pl
   var plan = Plan {}
   plan.pay(round.paid, places, positions)
   plan.lapse(round.unpaid, places, positions)
+  plan.refund(round.refunded, places, positions)
   plan
 }
 
@@ -51,6 +54,15 @@ fn Plan.lapse(edit self, ids: [Text], places: [Place], positions: Map<Text, Size
   }
 }
 
+fn Plan.refund(edit self, ids: [Text], places: [Place], positions: Map<Text, Size>) {
+  for id in ids {
+    at = position_of(id, positions)
+    if @statuses.get(at) is some(:refunded(_)) { continue }
+    :paid(variant) = @status_at(at, places) else fail Refusal.no_payment(id)
+    @statuses[at] = :refunded(variant)
+  }
+}
+
 fn position_of(id: Str, positions: Map<Text, Size>) -> Size {
   positions.get(id) else fail Refusal.unknown_entry(id)
 }
@@ -65,7 +77,9 @@ fn Plan.status_at(self, at: Size, places: [Place]) -> Status {
 pub fn Plan.freed(self) -> Map<Variant, Size> {
   var freed = Map<Variant, Size>()
   for _, status in @statuses {
-    if status is :unpaid(variant) { freed[variant] = quantity_of(freed, variant) + 1 }
+    if status is :unpaid(variant) | :refunded(variant) {
+      freed[variant] = quantity_of(freed, variant) + 1
+    }
   }
 
   freed

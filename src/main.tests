@@ -335,3 +335,45 @@ test "results that were printed before there was a --sent are accepted" with sce
     expect run_command("release --past past --payments rounds --sent kept").exit_code == 0
   })
 }
+
+// Runs the example with these rounds as its payments.
+fn run_rounds(rounds: [Str], options: Str = "") -> CommandResult {
+  write_file("news", "[{rounds.join(",")}]")
+  run_command("release --past past --payments news {options}")
+}
+
+const two_rounds = `{"paid": ["ann"], "unpaid": ["bo2"]}, {"paid": ["cy"]}`
+
+test "a refunded item passes down the order, and a rerun can't forget the refund" with scenarios {
+  expected = """
+    place  entry  household  weight  result
+        1  cy     cy              1  refunded for M moss
+        2  bo2    bo              1  didn't pay for M moss
+        3  bo     bo              1  at the household limit
+        4  bo3    bo              1  at the household limit
+        5  ann    ann             2  paid for L rust
+        6  dee    dee             2  offered M moss
+        7  flo    flo             1  ineligible: none of its choices was stocked
+        8  eli    eli             1  offered M moss
+    """
+
+  rounds = [two_rounds, `{"refunded": ["cy"]}`]
+  with_sent_results(() => {
+    for options in ["", "--sent first", "--sent last"] {
+      expect run_rounds(rounds, options) == CommandResult { stdout: "{expected}\n" }
+    }
+
+    printed = run_rounds(rounds, "--print json").stdout
+    expect json_status(printed, place: 1) == `{"refunded":{"size":"M","color":"moss"}}`
+    write_file("sent", printed)
+    expect run_rounds([two_rounds], "--sent sent") == conflict_at(
+      "sent at place 1, cy",
+      sent: "cy (household cy, weight 1, refunded for M moss)",
+      now: "cy (household cy, weight 1, paid for M moss)",
+    )
+  })
+}
+
+fn json_status(results: Str, place: Int) -> Text {
+  json.parse(results).root().item(place - 1).at("status").json().words().list().join("")
+}

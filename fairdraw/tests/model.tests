@@ -1,6 +1,7 @@
 // Compares whole draws with a slow, plain model that calls none of the library's code.
 import fairdraw {
-  Draw, Entry, EntryResult, Outcome, PastRelease, PastResult, Release, Status, Stock, Variant,
+  Draw, Entry, EntryResult, Outcome, PastRelease, PastResult, Release, Round, Status, Stock,
+  Variant,
 }
 import random
 import sha256
@@ -83,7 +84,8 @@ fn model_order(release: Release, past: [PastRelease]) -> List<EntryResult> {
 
 fn is_full(rows: [EntryResult], household: Str, release: Release) -> Bool {
   offers = rows.count(
-    row => row.household == household and row.status is :offered(_) | :paid(_) | :unpaid(_)
+    row => row.household == household
+      and row.status is :offered(_) | :paid(_) | :unpaid(_) | :refunded(_)
   )
   offers == release.household_limit
 }
@@ -205,8 +207,11 @@ test "a draw of shuffled input matches the model after every round of payments" 
 fn breaks_word(was: EntryResult, now: EntryResult) -> Bool {
   (was.id, was.household, was.weight) != (now.id, now.household, now.weight)
     or (was.status is :offered(item)
-      and not [Status.offered(item), Status.paid(item), Status.unpaid(item)].has(now.status))
-    or (was.status is :paid(_) | :unpaid(_) | :ineligible(_) | :at_household_limit
+      and not (now.status is :offered(same) | :paid(same) | :unpaid(same) | :refunded(same)
+        and same == item))
+    or (was.status is :paid(item)
+      and not [Status.paid(item), Status.refunded(item)].has(now.status))
+    or (was.status is :unpaid(_) | :refunded(_) | :ineligible(_) | :at_household_limit
       and now.status != was.status)
     or (was.status is :waiting and now.status is :ineligible(_))
 }
@@ -247,7 +252,7 @@ fn model_record(release: Release, rows: [EntryResult]) -> PastRelease {
   results = rows.map(row => {
     entry = release.entries.first_where(each => each.id == row.id) else panic("it was entered")
     outcome: Outcome = match row.status {
-      :offered(_) | :paid(_) | :unpaid(_) => :offered
+      :offered(_) | :paid(_) | :unpaid(_) | :refunded(_) => :offered
       :waiting | :at_household_limit => :lost
       :ineligible(_) => :ineligible
     }
@@ -291,4 +296,76 @@ test "adding entries to a release raises nobody's weight" (world: u32) {
   few = Release { ..many, entries: many.entries.filter(_ => rng.below(2) == 0) }
   weights = Map.of(Draw(many, past).results(), row => (row.id, row.weight))
   for row in Draw(few, past).results() { expect weights[row.id] <= row.weight }
+}
+
+// Returns false if the round is refused, and then leaves the rows half changed.
+fn apply_round(edit rows: List<EntryResult>, release: Release, round: Round) -> Bool {
+  for id in round.paid {
+    edit row = rows.first_where(each => each.id == id) else return false
+    :offered(variant) = copy row.status else return false
+    row.status = :paid(variant)
+  }
+
+  for id in Set.of(round.unpaid) {
+    edit row = rows.first_where(each => each.id == id) else return false
+    :offered(variant) = copy row.status else return false
+    row.status = :unpaid(variant)
+  }
+
+  for id in Set.of(round.refunded) {
+    edit row = rows.first_where(each => each.id == id) else return false
+    :paid(variant) = copy row.status else return false
+    row.status = :refunded(variant)
+  }
+
+  make_offers(edit rows, release)
+  true
+}
+
+// Most rounds are sound. Now and then a list gets an id at random, which no entry may have.
+fn any_round(rows: [EntryResult], edit rng: random.Rng) -> Round {
+  var round = Round {}
+  for row in rows {
+    if row.status is :offered(_) and rng.below(2) == 0 {
+      if rng.below(2) == 0 { round.paid.push(row.id) } else { round.unpaid.push(row.id) }
+    }
+
+    has_paid = row.status is :paid(_) or round.paid.has(row.id)
+    if has_paid and rng.below(3) == 0 { round.refunded.push(row.id) }
+  }
+
+  muddle(edit round.paid, edit rng)
+  muddle(edit round.unpaid, edit rng)
+  muddle(edit round.refunded, edit rng)
+  round
+}
+
+fn muddle(edit ids: List<Text>, edit rng: random.Rng) {
+  if rng.below(12) == 0 { ids.push("e{rng.below(15)}") }
+  if rng.below(12) == 0 and not ids.is_empty() { ids.push(ids[0]) }
+  rng.shuffle(edit ids)
+}
+
+test "whole rounds are applied or refused as the model says" (world: u32) {
+  var rng = random.new(world)
+  release = any_release(edit rng)
+  past = any_past(edit rng)
+  var draw = Draw(release, past), rows = model_order(release, past)
+  make_offers(edit rows, release)
+  var sent: List<List<EntryResult>> = [rows]
+  for _ in 0..12 {
+    round = any_round(rows, edit rng)
+    var next_rows = rows
+    if apply_round(edit next_rows, release, round) {
+      draw.apply(round)
+      rows = next_rows
+    } else {
+      expect draw.apply(round) fails _
+    }
+
+    expect draw.results() == rows
+    expect draw.record() == model_record(release, rows)
+    sent.push(rows)
+    for earlier in sent { draw.check_sent(earlier) }
+  }
 }
