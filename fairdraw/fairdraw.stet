@@ -35,7 +35,13 @@ pub type Refusal = rounds.Refusal
 // A household is named by the lowest of its entries' ids.
 pub data EntryResult is Json { id: Text, household: Text, weight: Int, status: Status }
 
-pub type Draw { number: Int, stock: Map<Variant, Size>, line: Lineup, positions: Map<Text, Size> }
+pub type Draw {
+  number: Int,
+  stock: Map<Variant, Size>,
+  line: Lineup,
+  positions: Map<Text, Size>,
+  struck: Set<Text> = Set(),
+}
   // No variant has more offers open or paid than were stocked.
   claim every variant: Variant { held(@line.places, variant) <= quantity_of(@stock, variant) }
   // Nobody waits for a variant that's still on the shelf.
@@ -67,10 +73,10 @@ spec fn keeps_promises(before: Lineup, after: Lineup) -> Bool {
 // An offer that has ended has to stay on the books, since the household limit counts it.
 spec fn can_become(was: Status, now: Status) -> Bool {
   match was {
-    :waiting => now is :waiting | :offered(_)
+    :waiting => now is :waiting | :offered(_) | :struck_out
     :offered(variant) => now.offer() == variant
     :paid(variant) => now == was or now == :refunded(variant)
-    :unpaid(_) | :refunded(_) | :ineligible(_) | :at_household_limit => now == was
+    else => now == was
   }
 }
 
@@ -334,7 +340,7 @@ fn positions_by_id(places: [Place]) -> Map<Text, Size> {
 pub fn Draw.apply(edit self, round: Round) fails Refusal {
   claim if fails { identical(self, old self) }
 
-  plan = Plan(round, @line.places, @positions)
+  plan = Plan(round, @line.places, @positions, @struck)
   @line.settle(plan.statuses)
   @line.hand_out(plan.freed())
 }
@@ -451,10 +457,14 @@ pub fn Draw.check_sent(self, sent: [EntryResult]) fails Conflict {
 
 spec fn keeps_offer(was: Status, now: Status) -> Bool {
   match was {
-    :offered(variant) =>
-      now.holds(variant) or (now is :unpaid(item) | :refunded(item) and item == variant)
+    :offered(variant) => now is :offered(item)
+        | :paid(item)
+        | :unpaid(item)
+        | :refunded(item)
+        | :withdrawn(item)
+      and item == variant
     :paid(variant) => now == was or now == :refunded(variant)
-    :unpaid(_) | :refunded(_) => now == was
+    :unpaid(_) | :refunded(_) | :withdrawn(_) | :struck_out => now == was
     :waiting | :at_household_limit | :ineligible(_) => true
   }
 }
@@ -477,15 +487,15 @@ spec fn is_record_of(results: [PastResult], places: [Place]) -> Bool {
     results[at].address == place.entry.address
       and results[at].payment_token == place.entry.payment_token
       and (results[at].outcome is :offered) == place.status.had_offer()
-      and (results[at].outcome is :ineligible) == (place.status is :ineligible(_))
+      and (results[at].outcome is :ineligible) == (place.status is :ineligible(_) | :struck_out)
   }
 }
 
 fn outcome_of(status: Status) -> Outcome {
   match status {
-    :ineligible(_) => :ineligible
+    :ineligible(_) | :struck_out => :ineligible
     :waiting | :at_household_limit => :lost
-    :offered(_) | :paid(_) | :unpaid(_) | :refunded(_) => :offered
+    :offered(_) | :paid(_) | :unpaid(_) | :refunded(_) | :withdrawn(_) => :offered
   }
 }
 
@@ -581,6 +591,6 @@ pub proof fn missing_out_adds_a_loss(draw: Draw, at: Size, past: [PastRelease], 
 
 spec fn took_part(places: [Place], household: Text) -> Bool {
   any place in places {
-    place.household == household and place.status is not :ineligible(_)
+    place.household == household and place.status is not :ineligible(_) | :struck_out
   }
 }

@@ -147,6 +147,39 @@ test "a refunded offer still uses up the household limit, and is recorded as off
   expect draw.record().results[0].outcome == :offered
 }
 
+test "naming any entry strikes out its whole household, and leaves what was settled" {
+  var entries = ["a", "b", "c", "d", "e"].map(id => entry_of(id, "M")) + [entry_of("f", "XXL")]
+  for edit entry in entries { entry.address = "one St" }
+  var draw = Draw(Release { ..release_of([("M", 4)], entries), household_limit: each(4, 9) }, [])
+  ids = draw.results().map(row => row.id).filter(id => id != "f")
+  draw.apply(Round {
+    paid: [ids[0], ids[1]],
+    unpaid: [ids[2]],
+    refunded: [ids[1]],
+    struck: [entries[each(0..6)].id],
+  })
+
+  after = draw.results()
+  item = red("M")
+  expect after.filter(row => row.id != "f").map(row => row.status)
+    == [:paid(item), :refunded(item), :unpaid(item), :withdrawn(item), :struck_out]
+  expect after.any(row => row.id == "f" and row.status is :ineligible(:no_stocked_choice))
+
+  draw.apply(Round { struck: ids + ids })
+  expect draw.mark_paid(ids[3]) fails :no_open_offer(_)
+  expect draw.results() == after
+  draw.apply(Round { refunded: [ids[0]] })
+  expect draw.statuses().all(status => status is not :offered(_) | :paid(_))
+}
+
+test "a household can still be struck out after a round that named it was refused" {
+  var (draw, ids) = four_in_line()
+  expect draw.apply(Round { struck: [ids[0], "nobody"] }) fails :unknown_entry("nobody")
+  draw.apply(Round { struck: [ids[0], ids[2]] })
+  expect draw.statuses()
+    == [:withdrawn(red("M")), :offered(red("L")), :struck_out, :offered(red("M"))]
+}
+
 test "a draw accepts its earlier results, and a rerun that lacks its payments is refused" {
   var (draw, ids) = four_in_line()
   first = draw.results()

@@ -10,6 +10,8 @@ pub type Status =
   | paid(Variant)
   | unpaid(Variant)
   | refunded(Variant)
+  | withdrawn(Variant)  // The offer was open when its household was struck out.
+  | struck_out
 
 Status is Json
 
@@ -23,6 +25,8 @@ Status is Shown {
       :paid(variant) => "paid for {variant}"
       :unpaid(variant) => "didn't pay for {variant}"
       :refunded(variant) => "refunded for {variant}"
+      :withdrawn(variant) => "offer of {variant} withdrawn"
+      :struck_out => "struck out"
     }
   }
 }
@@ -33,13 +37,13 @@ pub data Place { entry: Entry, household: Text, weight: Int, status: Status }
 // Returns what the entry was offered, whatever became of that offer.
 pub fn Status.offer(self) -> Variant? {
   match self {
-    :offered(item) | :paid(item) | :unpaid(item) | :refunded(item) => item
-    :ineligible(_) | :waiting | :at_household_limit => none
+    :offered(item) | :paid(item) | :unpaid(item) | :refunded(item) | :withdrawn(item) => item
+    :ineligible(_) | :waiting | :at_household_limit | :struck_out => none
   }
 }
 
 pub spec fn Status.had_offer(self) -> Bool {
-  self is :offered(_) | :paid(_) | :unpaid(_) | :refunded(_)
+  self is :offered(_) | :paid(_) | :unpaid(_) | :refunded(_) | :withdrawn(_)
 }
 
 pub spec fn Status.holds(self, variant: Variant) -> Bool {

@@ -30,13 +30,18 @@ spec fn follows_at(sent: [EntryResult], now: [EntryResult], at: Int) -> Bool {
   row = now.get(at) else return false
   (row.id == was.id and row.household == was.household and row.weight == was.weight)
     and (if was.status is :offered(variant) {
-      row.status is :offered(item) | :paid(item) | :unpaid(item) | :refunded(item)
+      row.status is :offered(item)
+          | :paid(item)
+          | :unpaid(item)
+          | :refunded(item)
+          | :withdrawn(item)
         and item == variant
     })
     and (if was.status is :paid(variant) {
       row.status is :paid(item) | :refunded(item) and item == variant
     })
-    and (if was.status is :unpaid(_) | :refunded(_) | :ineligible(_) | :at_household_limit {
+    and (if was.status is :at_household_limit { row.status is :at_household_limit | :struck_out })
+    and (if was.status is not :waiting | :offered(_) | :paid(_) | :at_household_limit {
       row.status == was.status
     })
     and not (was.status is :waiting and row.status is :ineligible(_))
@@ -72,6 +77,8 @@ fn can_follow(was: EntryResult, now: EntryResult) -> Bool {
     :waiting => now.status is not :ineligible(_)
     :offered(variant) => now.status.offer() == variant
     :paid(variant) => now.status == was.status or now.status == :refunded(variant)
-    :unpaid(_) | :refunded(_) | :ineligible(_) | :at_household_limit => now.status == was.status
+    :at_household_limit => now.status is :at_household_limit | :struck_out
+    :unpaid(_) | :refunded(_) | :withdrawn(_) | :struck_out | :ineligible(_) =>
+      now.status == was.status
   }
 }

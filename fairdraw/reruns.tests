@@ -16,14 +16,16 @@ fn is_accepted(was: Status, now: Status) -> Bool {
 test "what each result may become" {
   // The marks are for the same statuses, in the same order.
   grid: List<(Status, Text)> = [
-    (:waiting, "yyyyyy--"),
-    (:at_household_limit, "-y------"),
-    (:offered(moss), "--yyyy--"),
-    (:paid(moss), "---y-y--"),
-    (:unpaid(moss), "----y---"),
-    (:refunded(moss), "-----y--"),
-    (:ineligible(:no_address), "------y-"),
-    (:ineligible(:no_stocked_choice), "-------y"),
+    (:waiting, "yyyyyyyy--"),
+    (:at_household_limit, "-y-----y--"),
+    (:offered(moss), "--yyyyy---"),
+    (:paid(moss), "---y-y----"),
+    (:unpaid(moss), "----y-----"),
+    (:refunded(moss), "-----y----"),
+    (:withdrawn(moss), "------y---"),
+    (:struck_out, "-------y--"),
+    (:ineligible(:no_address), "--------y-"),
+    (:ineligible(:no_stocked_choice), "---------y"),
   ]
 
   for (was, marks) in grid {
@@ -33,14 +35,13 @@ test "what each result may become" {
 
 test "an offer can't change its size or its color" {
   other = each(Variant { ..moss, size: "L" }, Variant { ..moss, color: "rust" })
-  was = each(Status.offered(moss), Status.paid(moss), Status.unpaid(moss), Status.refunded(moss))
-  now = each(
-    Status.offered(other),
-    Status.paid(other),
-    Status.unpaid(other),
-    Status.refunded(other),
-  )
-  expect not is_accepted(was, now)
+  for was in offers_of(moss) {
+    for now in offers_of(other) { expect not is_accepted(was, now) }
+  }
+}
+
+fn offers_of(item: Variant) -> List<Status> {
+  [:offered(item), :paid(item), :unpaid(item), :refunded(item), :withdrawn(item)]
 }
 
 test "a place keeps its id, its household and its weight" {

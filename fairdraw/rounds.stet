@@ -8,6 +8,7 @@ pub data Round is Json {
   paid: List<Text> = [],      // These entries paid for their open offers.
   unpaid: List<Text> = [],    // Their time to pay ran out.
   refunded: List<Text> = [],  // They had paid, in this round or an earlier one.
+  struck: List<Text> = [],    // Each one's whole household is struck out.
 }
 
 // Why a round was refused. A Text is an entry's id.
@@ -27,13 +28,20 @@ Refusal is Shown {
 // refused at its last step with nothing to undo, and without the cost of copying the draw.
 pub data Plan {
   statuses: Map<Size, Status> = Map(),  // It has only the places that change.
+  struck: Set<Text> = Set(),            // These households weren't struck out before.
 }
 
-pub fn Plan.new(round: Round, places: [Place], positions: Map<Text, Size>) -> Plan {
+pub fn Plan.new(
+  round: Round,
+  places: [Place],
+  positions: Map<Text, Size>,
+  struck_before: Set<Text>,
+) -> Plan {
   var plan = Plan {}
   plan.pay(round.paid, places, positions)
   plan.lapse(round.unpaid, places, positions)
   plan.refund(round.refunded, places, positions)
+  plan.strike(round.struck, places, positions, struck_before)
   plan
 }
 
@@ -63,6 +71,40 @@ fn Plan.refund(edit self, ids: [Text], places: [Place], positions: Map<Text, Siz
   }
 }
 
+fn Plan.strike(
+  edit self,
+  ids: [Text],
+  places: [Place],
+  positions: Map<Text, Size>,
+  struck_before: Set<Text>,
+) {
+  for id in ids {
+    at = position_of(id, positions)
+
+    // The shop may name all of a reseller's many entries, so each household is visited only once.
+    household = places[at].household
+    if struck_before.has(household) or not @struck.add(household) { continue }
+    @strike_household(at, places)
+  }
+}
+
+// A household's entries are next to each other in the order.
+fn Plan.strike_household(edit self, named: Size, places: [Place]) {
+  require named < places.size
+
+  household = places[named].household
+  var first = named
+  while first > 0 and places[first - 1].household == household { first -= 1 }
+  for at in first..places.size {
+    if places[at].household != household { break }
+    match @status_at(at, places) {
+      :offered(variant) => @statuses[at] = :withdrawn(variant)
+      :waiting => @statuses[at] = :struck_out
+      else => {}
+    }
+  }
+}
+
 fn position_of(id: Str, positions: Map<Text, Size>) -> Size {
   positions.get(id) else fail Refusal.unknown_entry(id)
 }
@@ -77,7 +119,7 @@ fn Plan.status_at(self, at: Size, places: [Place]) -> Status {
 pub fn Plan.freed(self) -> Map<Variant, Size> {
   var freed = Map<Variant, Size>()
   for _, status in @statuses {
-    if status is :unpaid(variant) | :refunded(variant) {
+    if status is :unpaid(variant) | :refunded(variant) | :withdrawn(variant) {
       freed[variant] = quantity_of(freed, variant) + 1
     }
   }

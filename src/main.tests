@@ -377,3 +377,63 @@ test "a refunded item passes down the order, and a rerun can't forget the refund
 fn json_status(results: Str, place: Int) -> Text {
   json.parse(results).root().item(place - 1).at("status").json().words().list().join("")
 }
+
+test "a strike withdraws a household's offer, and a rerun can't forget it" with scenarios {
+  expected = """
+    place  entry  household  weight  result
+        1  cy     cy              1  offered M moss
+        2  bo2    bo              1  offer of M moss withdrawn
+        3  bo     bo              1  struck out
+        4  bo3    bo              1  struck out
+        5  ann    ann             2  offered L rust
+        6  dee    dee             2  offered M moss
+        7  flo    flo             1  ineligible: none of its choices was stocked
+        8  eli    eli             1  waiting
+    """
+
+  rounds = [`{"struck": ["bo3"]}`]
+  with_sent_results(() => {
+    for options in ["", "--sent first"] {
+      expect run_rounds(rounds, options) == CommandResult { stdout: "{expected}\n" }
+    }
+
+    record = json.decode_strict<PastRelease>(run_rounds(rounds, "--print record").stdout)
+    expect record.results.map(past => past.outcome.name).join(" ")
+      == "offered offered ineligible ineligible offered offered ineligible lost"
+
+    printed = run_rounds(rounds, "--print json").stdout
+    expect json_status(printed, place: 2) == `{"withdrawn":{"size":"M","color":"moss"}}`
+    expect json_status(printed, place: 3) == `"struck_out"`
+    write_file("sent", printed)
+    expect run_command("release --past past --sent sent") == conflict_at(
+      "sent at place 2, bo2",
+      sent: "bo2 (household bo, weight 1, offer of M moss withdrawn)",
+      now: "bo2 (household bo, weight 1, offered M moss)",
+    )
+  })
+}
+
+// Returns these entries' results after the rounds, as the table words them.
+fn results_after(rounds: [Str], ids: Str) -> List<Text> {
+  results = json.decode_strict<List<EntryResult>>(run_rounds(rounds, "--print json").stdout)
+  by_id = Map.of(results, row => (row.id, row.status))
+  ids.words().map(id => "{by_id[id]}")
+}
+
+test "a payment stands when its household is struck out" with scenarios {
+  with_example(() => {
+    expect results_after([`{"paid": ["bo2"], "struck": ["bo"]}`], "bo2 bo bo3 dee eli")
+      == ["paid for M moss", "struck out", "struck out", "waiting", "waiting"]
+  })
+}
+
+test "an entry that's struck out gets nothing that its round frees, and earns no loss"
+    with scenarios {
+  rounds = [`{"unpaid": ["bo2"], "struck": ["dee"]}`]
+  with_example(() => {
+    expect results_after(rounds, "dee eli") == ["struck out", "offered M moss"]
+    write_file("record", run_rounds(rounds, "--print record").stdout)
+    change_release((edit release) => release.number = 13)
+    expect run_command("release --past record --past past").stdout.contains("dee             2")
+  })
+}

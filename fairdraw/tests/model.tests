@@ -85,7 +85,7 @@ fn model_order(release: Release, past: [PastRelease]) -> List<EntryResult> {
 fn is_full(rows: [EntryResult], household: Str, release: Release) -> Bool {
   offers = rows.count(
     row => row.household == household
-      and row.status is :offered(_) | :paid(_) | :unpaid(_) | :refunded(_)
+      and row.status is :offered(_) | :paid(_) | :unpaid(_) | :refunded(_) | :withdrawn(_)
   )
   offers == release.household_limit
 }
@@ -205,15 +205,16 @@ test "a draw of shuffled input matches the model after every round of payments" 
 }
 
 fn breaks_word(was: EntryResult, now: EntryResult) -> Bool {
-  (was.id, was.household, was.weight) != (now.id, now.household, now.weight)
-    or (was.status is :offered(item)
-      and not (now.status is :offered(same) | :paid(same) | :unpaid(same) | :refunded(same)
-        and same == item))
-    or (was.status is :paid(item)
-      and not [Status.paid(item), Status.refunded(item)].has(now.status))
-    or (was.status is :unpaid(_) | :refunded(_) | :ineligible(_) | :at_household_limit
-      and now.status != was.status)
-    or (was.status is :waiting and now.status is :ineligible(_))
+  if (was.id, was.household, was.weight) != (now.id, now.household, now.weight) { return true }
+  steps: List<Status> = match was.status {
+    :waiting => return now.status is :ineligible(_)
+    :offered(item) => [:paid(item), :unpaid(item), :refunded(item), :withdrawn(item)]
+    :paid(item) => [:refunded(item)]
+    :at_household_limit => [:struck_out]
+    else => []
+  }
+
+  now.status != was.status and not steps.has(now.status)
 }
 
 fn first_broken_place(sent: [EntryResult], now: [EntryResult]) -> Int? {
@@ -252,9 +253,9 @@ fn model_record(release: Release, rows: [EntryResult]) -> PastRelease {
   results = rows.map(row => {
     entry = release.entries.first_where(each => each.id == row.id) else panic("it was entered")
     outcome: Outcome = match row.status {
-      :offered(_) | :paid(_) | :unpaid(_) | :refunded(_) => :offered
+      :offered(_) | :paid(_) | :unpaid(_) | :refunded(_) | :withdrawn(_) => :offered
       :waiting | :at_household_limit => :lost
-      :ineligible(_) => :ineligible
+      :ineligible(_) | :struck_out => :ineligible
     }
 
     PastResult { address: entry.address, payment_token: entry.payment_token, outcome }
@@ -318,6 +319,15 @@ fn apply_round(edit rows: List<EntryResult>, release: Release, round: Round) -> 
     row.status = :refunded(variant)
   }
 
+  for id in round.struck {
+    household = rows.first_where(each => each.id == id)?.household else return false
+    for edit row in rows {
+      if row.household != household { continue }
+      if copy row.status is :offered(variant) { row.status = :withdrawn(variant) }
+      if row.status is :waiting | :at_household_limit { row.status = :struck_out }
+    }
+  }
+
   make_offers(edit rows, release)
   true
 }
@@ -332,11 +342,13 @@ fn any_round(rows: [EntryResult], edit rng: random.Rng) -> Round {
 
     has_paid = row.status is :paid(_) or round.paid.has(row.id)
     if has_paid and rng.below(3) == 0 { round.refunded.push(row.id) }
+    if rng.below(30) == 0 { round.struck.push(row.id) }
   }
 
   muddle(edit round.paid, edit rng)
   muddle(edit round.unpaid, edit rng)
   muddle(edit round.refunded, edit rng)
+  muddle(edit round.struck, edit rng)
   round
 }
 
