@@ -10,6 +10,7 @@ part proofs/fairdraw
 import json { Json }
 import ./history { History, recent_losses }
 import ./households { Link, are_tied }
+import ./inventory
 import ./lineup { Lineup, Place, held }
 import ./order { Lottery }
 import ./releases { quantity_of }
@@ -31,6 +32,7 @@ pub type Outcome = history.Outcome
 pub type Conflict = reruns.Conflict
 pub type Round = rounds.Round
 pub type Refusal = rounds.Refusal
+pub type StockCount = inventory.StockCount
 
 // A household is named by the lowest of its entries' ids.
 pub data EntryResult is Json { id: Text, household: Text, weight: Int, status: Status }
@@ -436,6 +438,9 @@ pub fn Draw.results(self) -> List<EntryResult> {
     EntryResult { id: place.entry.id, household: place.household, weight: place.weight, status }
   })
 }
+
+// Returns the counts for each of the release's stock lines, in its order.
+pub fn Draw.stock_counts(self) -> List<StockCount> { inventory.counts_of(@stock, @line) }
 
 // Fails unless the results follow from `sent`, which are those that the shop last acted on. Call it
 // once every round of payments has been applied.

@@ -180,6 +180,18 @@ test "a household can still be struck out after a round that named it was refuse
     == [:withdrawn(red("M")), :offered(red("L")), :struck_out, :offered(red("M"))]
 }
 
+test "the counts keep the release's order, and count a waiting entry once for each choice" {
+  entries = ["a", "b", "c"].map(id => entry_of(id, "M XXL S M"))
+  var draw = Draw(release_of([("S", 0), ("L", 1), ("M", 2)], entries), [])
+  draw.mark_paid(draw.results()[0].id)
+  empty = StockCount { size: "S", color: "red", stock: 0, paid: 0, open: 0, free: 0, waiting: 0 }
+  expect draw.stock_counts() == [
+    StockCount { ..empty, waiting: 1 },
+    StockCount { ..empty, size: "L", stock: 1, free: 1 },
+    StockCount { ..empty, size: "M", stock: 2, paid: 1, open: 1, waiting: 1 },
+  ]
+}
+
 test "a draw accepts its earlier results, and a rerun that lacks its payments is refused" {
   var (draw, ids) = four_in_line()
   first = draw.results()

@@ -1,8 +1,9 @@
-// fairdraw RELEASE [--past FILE]... [--payments FILE] [--sent FILE] [--print table|json|record]
+// fairdraw RELEASE [--past FILE]... [--payments FILE] [--sent FILE]
+//   [--print table|json|record|stock]
 //
 // It saves nothing. Each run works the draw out again from the files that it's given.
 import cli
-import fairdraw { Draw, EntryResult, PastRelease, Release, Round }
+import fairdraw { Draw, EntryResult, PastRelease, Release, Round, StockCount }
 import io
 import json { Json }
 import system
@@ -14,12 +15,12 @@ data Options {
   past: List<cli.File>,    // a past release's record; give one for each
   payments: cli.File?,     // who has paid and who hasn't, in every round so far
   sent: cli.File?,         // the JSON results that you last acted on; refuse to go back on them
-  print: Output = :table,  // the results, or the record that later draws take as --past
+  print: Output = :table,  // the results, the record that later draws take as --past, or the stock
 }
 
 Options is cli.Cli { release as "RELEASE", print as "--print" }
 
-type Output = table | json | record
+type Output = table | json | record | stock
 
 data BadInput { message: Text }
 
@@ -60,6 +61,7 @@ fn render(draw: Draw, output: Output) -> Text {
     :table => results_table(draw.results())
     :json => json.pretty(json.encode(draw.results())) + "\n"
     :record => json.pretty(json.encode(draw.record())) + "\n"
+    :stock => stock_table(draw.stock_counts())
   }
 }
 
@@ -70,6 +72,16 @@ fn results_table(results: [EntryResult]) -> Text {
   }
 
   unicode.format_table(rows, [:right, :left, :left, :right])
+}
+
+fn stock_table(counts: [StockCount]) -> Text {
+  var rows: List<List<Text>> = [["size", "color", "stock", "paid", "open", "free", "waiting"]]
+  for row in counts {
+    numbers = [row.stock, row.paid, row.open, row.free, row.waiting]
+    rows.push([row.size, row.color] + numbers.map(number => "{number}"))
+  }
+
+  unicode.format_table(rows, [:left, :left, :right, :right, :right, :right, :right])
 }
 
 fn main() -> u8 {

@@ -437,3 +437,16 @@ test "an entry that's struck out gets nothing that its round frees, and earns no
     expect run_command("release --past record --past past").stdout.contains("dee             2")
   })
 }
+
+test "the stock's table leaves those at the household limit out of the waiting" with scenarios {
+  expected = """
+    size  color  stock  paid  open  free  waiting
+    M     moss       2     0     2     0        2
+    L     rust       1     0     1     0        1
+    """
+
+  with_example(() => {
+    expect run_command("release --past past --print stock")
+      == CommandResult { stdout: "{expected}\n" }
+  })
+}

@@ -1,7 +1,7 @@
 // Compares whole draws with a slow, plain model that calls none of the library's code.
 import fairdraw {
   Draw, Entry, EntryResult, Outcome, PastRelease, PastResult, Release, Round, Status, Stock,
-  Variant,
+  StockCount, Variant,
 }
 import random
 import sha256
@@ -358,6 +358,24 @@ fn muddle(edit ids: List<Text>, edit rng: random.Rng) {
   rng.shuffle(edit ids)
 }
 
+fn model_counts(release: Release, rows: [EntryResult]) -> List<StockCount> {
+  release.stock.map(line => {
+    item = Variant { size: line.size, color: line.color }
+    choosers = release.entries.filter(entry => entry.choices.has(item)).map(entry => entry.id)
+    paid = rows.count(row => row.status == :paid(item))
+    open = rows.count(row => row.status == :offered(item))
+    StockCount {
+      size: line.size,
+      color: line.color,
+      stock: line.quantity,
+      paid,
+      open,
+      free: line.quantity - paid - open,
+      waiting: rows.count(row => row.status is :waiting and choosers.has(row.id)),
+    }
+  })
+}
+
 test "whole rounds are applied or refused as the model says" (world: u32) {
   var rng = random.new(world)
   release = any_release(edit rng)
@@ -377,6 +395,7 @@ test "whole rounds are applied or refused as the model says" (world: u32) {
 
     expect draw.results() == rows
     expect draw.record() == model_record(release, rows)
+    expect draw.stock_counts() == model_counts(release, rows)
     sent.push(rows)
     for earlier in sent { draw.check_sent(earlier) }
   }
