@@ -10,7 +10,7 @@ part proofs/fairdraw
 import json { Json }
 import ./history { History, recent_losses }
 import ./households { Link, are_tied }
-import ./inventory
+import ./inventory { Inventory }
 import ./lineup { Lineup, Place, held }
 import ./order { Lottery }
 import ./releases { quantity_of }
@@ -31,6 +31,7 @@ pub type PastResult = history.PastResult
 pub type Outcome = history.Outcome
 pub type Conflict = reruns.Conflict
 pub type Round = rounds.Round
+pub type StockChange = rounds.StockChange
 pub type Refusal = rounds.Refusal
 pub type StockCount = inventory.StockCount
 
@@ -39,18 +40,20 @@ pub data EntryResult is Json { id: Text, household: Text, weight: Int, status: S
 
 pub type Draw {
   number: Int,
-  stock: Map<Variant, Size>,
+  items: Inventory,
   line: Lineup,
   positions: Map<Text, Size>,
   struck: Set<Text> = Set(),
 }
   // No variant has more offers open or paid than were stocked.
-  claim every variant: Variant { held(@line.places, variant) <= quantity_of(@stock, variant) }
+  claim every variant: Variant {
+    held(@line.places, variant) <= quantity_of(@items.stock, variant)
+  }
   // Nobody waits for a variant that's still on the shelf.
   claim every variant: Variant {
     every at in 0..@line.places.size {
       if @line.would_take(at, variant) {
-        held(@line.places, variant) == quantity_of(@stock, variant)
+        held(@line.places, variant) == quantity_of(@items.stock, variant)
       }
     }
   }
@@ -58,7 +61,9 @@ pub type Draw {
   claim is_indexed(@line.places, @positions)
   // The order, the households, the weights and the limits never change, and no offer is forgotten.
   claim every method {
-    @number == old @number and identical(@stock, old @stock) and keeps_promises(old @line, @line)
+    @number == old @number
+      and identical(@items.listed, old @items.listed)
+      and keeps_promises(old @line, @line)
   }
 
 spec fn keeps_promises(before: Lineup, after: Lineup) -> Bool {
@@ -99,7 +104,7 @@ pub fn Draw.new(release: Release, past: [PastRelease]) -> Draw fails Problem {
   claim if succeeds { result.number == release.number }
   claim if succeeds {
     every variant: Variant {
-      quantity_of(result.stock, variant) == releases.listed_quantity(release.stock, variant)
+      quantity_of(result.items.stock, variant) == releases.listed_quantity(release.stock, variant)
     }
   }
 
@@ -133,17 +138,18 @@ pub fn Draw.new(release: Release, past: [PastRelease]) -> Draw fails Problem {
     })
   }
 
-  claim if succeeds { judges_eligibility(result.line.places, result.stock) }
-  claim if succeeds { starts_fairly(result.line, result.stock) }
+  claim if succeeds { judges_eligibility(result.line.places, result.items.stock) }
+  claim if succeeds { starts_fairly(result.line, result.items.stock) }
 
   releases.check_past(past, release.number)
   stock = releases.stock_by_variant(release.stock)
   entries = releases.sorted_by_id(release.entries)
   lottery = Lottery { seed: release.seed, number: release.number }
   places = drawn_places(entries, stock, past, release.recent_releases, lottery)
-  line = first_offers(places, stock, release.household_limit)
+  var items = Inventory { listed: stock, stock, free: stock }
+  line = first_offers(places, edit items.free, release.household_limit)
   positions = positions_by_id(line.places)
-  Draw { number: release.number, stock, line, positions }
+  Draw { number: release.number, items, line, positions }
 }
 
 spec fn is_valid(release: Release, past: [PastRelease]) -> Bool {
@@ -246,15 +252,16 @@ spec fn starts_fairly(line: Lineup, stock: Map<Variant, Size>) -> Bool {
   }
 }
 
-fn first_offers(take places: List<Place>, stock: Map<Variant, Size>, limit: Limit) -> Lineup {
+fn first_offers(take places: List<Place>, edit free: Map<Variant, Size>, limit: Limit) -> Lineup {
   proved require places.all(place => place.status is :waiting | :ineligible(_))
+  spec stock = old free
   claim never panics
   claim terminates
   claim if judges_eligibility(old places, stock) { judges_eligibility(result.places, stock) }
   claim starts_fairly(result, stock)
   claim result.limit == limit
   claim every variant: Variant {
-    held(result.places, variant) <= quantity_of(stock, variant)
+    held(result.places, variant) + quantity_of(free, variant) == quantity_of(stock, variant)
       and every at in 0..result.places.size {
         if result.would_take(at, variant) {
           held(result.places, variant) == quantity_of(stock, variant)
@@ -269,7 +276,7 @@ fn first_offers(take places: List<Place>, stock: Map<Variant, Size>, limit: Limi
 
   var line = Lineup(places, limit)
   spec before = line
-  line.hand_out(stock)
+  line.hand_out(edit free, free.keys())
   prove every variant: Variant { held(before.places, variant) == 0 }
 
   line
@@ -343,8 +350,11 @@ pub fn Draw.apply(edit self, round: Round) fails Refusal {
   claim if fails { identical(self, old self) }
 
   plan = Plan(round, @line.places, @positions, @struck)
+  freed = plan.freed()
+  @items.update(freed, round.stock)  // It's the last step that can fail, so it's the first to edit.
   @line.settle(plan.statuses)
-  @line.hand_out(plan.freed())
+  @struck.add_all(plan.struck)
+  @line.hand_out(edit @items.free, freed.keys() + round.stock.map(line => line.variant()))
 }
 
 // Records that an entry has paid for its open offer.
@@ -394,7 +404,7 @@ pub fn Draw.pass_on(edit self, unpaid: [Text]) fails Refusal {
   claim every better: Variant {
     every at in 0..@line.places.size {
       if lineup.missed_out(old @line, @line, at, better) {
-        held(@line.places, better) == quantity_of(@stock, better)
+        held(@line.places, better) == quantity_of(@items.stock, better)
       }
     }
   }
@@ -425,7 +435,7 @@ pub fn Draw.results(self) -> List<EntryResult> {
   }
 
   claim every variant: Variant {
-    result.count(row => row.status.holds(variant)) <= quantity_of(@stock, variant)
+    result.count(row => row.status.holds(variant)) <= quantity_of(@items.stock, variant)
   }
 
   claim every household: Text {
@@ -440,7 +450,7 @@ pub fn Draw.results(self) -> List<EntryResult> {
 }
 
 // Returns the counts for each of the release's stock lines, in its order.
-pub fn Draw.stock_counts(self) -> List<StockCount> { inventory.counts_of(@stock, @line) }
+pub fn Draw.stock_counts(self) -> List<StockCount> { inventory.counts_of(@items.stock, @line) }
 
 // Fails unless the results follow from `sent`, which are those that the shop last acted on. Call it
 // once every round of payments has been applied.

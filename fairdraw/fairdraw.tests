@@ -180,6 +180,52 @@ test "a household can still be struck out after a round that named it was refuse
     == [:withdrawn(red("M")), :offered(red("L")), :struck_out, :offered(red("M"))]
 }
 
+fn change_of(size: Str, change: Int) -> StockChange { StockChange { size, color: "red", change } }
+
+test "a stock can fall to 0 and rise again, and nobody's eligibility changes" {
+  var draw = Draw(release_of([("M", 1)], ["a", "b"].map(id => entry_of(id, "M"))), [])
+  draw.apply(Round { unpaid: [draw.results()[0].id], stock: [change_of("M", -1)] })
+  expect draw.statuses() == [:unpaid(red("M")), :waiting]
+  expect draw.record().results[1].outcome == :lost
+  draw.apply(Round { stock: [change_of("M", 1)] })
+  expect draw.statuses() == [:unpaid(red("M")), :offered(red("M"))]
+}
+
+test "a change is refused if the release stocked none, or it's repeated or out of range" {
+  var draw = Draw(release_of([("S", 0), ("M", 3)], [entry_of("a", "M")]), [])
+  expect draw.apply(Round { stock: [change_of("S", 1)] }) fails :never_stocked(_)
+  expect draw.apply(Round { stock: [change_of("M", 0), change_of("M", 1)] }) fails :repeated_change(
+    _
+  )
+  for change in [-3, Int.min_value()] {
+    expect draw.apply(Round { stock: [change_of("M", change)] }) fails :too_few_free(_, 2)
+  }
+
+  for change in [(1 << 56) - 2, Int.max_value()] {
+    expect draw.apply(Round { stock: [change_of("M", change)] }) fails :too_much_stock(_)
+  }
+
+  draw.apply(Round { unpaid: ["a"], stock: [change_of("M", (1 << 56) - 3)] })
+  expect draw.stock_counts()[1].free == 1 << 56
+}
+
+test "a round that's refused at its last change applies none of its five lists" {
+  entries = ["a", "b", "c", "d", "e"].map(id => entry_of(id, "M L"))
+  var draw = Draw(release_of([("M", 3), ("L", 1)], entries), [])
+  before = draw
+  ids = draw.results().map(row => row.id)
+  round = Round {
+    paid: [ids[0]],
+    unpaid: [ids[1]],
+    refunded: [ids[0]],
+    struck: [ids[2]],
+    stock: [change_of("L", 1), change_of("M", -4)],
+  }
+
+  expect draw.apply(round) fails :too_few_free(_, 3)
+  expect draw == before
+}
+
 test "the counts keep the release's order, and count a waiting entry once for each choice" {
   entries = ["a", "b", "c"].map(id => entry_of(id, "M XXL S M"))
   var draw = Draw(release_of([("S", 0), ("L", 1), ("M", 2)], entries), [])

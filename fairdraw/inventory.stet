@@ -1,11 +1,49 @@
 // How many there are of each size and color, and what has become of them.
 import ./lineup { Lineup }
-import ./releases { Variant }
+import ./releases { Variant, quantity_of }
+import ./rounds { Refusal, StockChange }
+
+const max_quantity = 1 << 56  // A release's stock line holds a Size, and this is the largest.
+
+pub data Inventory {
+  listed: Map<Variant, Size>,  // The release stocked this many.
+  stock: Map<Variant, Size>,   // The rounds have changed it to this.
+  free: Map<Variant, Size>,    // This many of those are neither open nor paid.
+}
+
+// Takes back the items that a round frees, and then makes its changes to the stock.
+pub fn Inventory.update(edit self, freed: Map<Variant, Size>, changes: [StockChange]) {
+  @check_changes(changes, freed)
+  for variant, count in freed { add_to(edit @free, variant, count) }
+  for line in changes {
+    add_to(edit @stock, line.variant(), line.change)
+    add_to(edit @free, line.variant(), line.change)
+  }
+}
+
+fn Inventory.check_changes(self, changes: [StockChange], freed: Map<Variant, Size>) {
+  var seen = Set<Variant>()
+  for line in changes {
+    variant = line.variant()
+    if quantity_of(@listed, variant) == 0 { fail Refusal.never_stocked(variant) }
+    if not seen.add(variant) { fail Refusal.repeated_change(variant) }
+
+    free = quantity_of(@free, variant) + quantity_of(freed, variant)
+    if line.change < -free { fail Refusal.too_few_free(variant, free) }
+    if line.change > max_quantity - quantity_of(@stock, variant) {
+      fail Refusal.too_much_stock(variant)
+    }
+  }
+}
+
+fn add_to(edit items: Map<Variant, Size>, variant: Variant, change: Int) {
+  items[variant] = quantity_of(items, variant) + change
+}
 
 pub data StockCount {
   size: Text,
   color: Text,
-  stock: Int,
+  stock: Int,  // This is as the rounds have changed it.
   paid: Int,
   open: Int,
   free: Int,

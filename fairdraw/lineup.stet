@@ -194,11 +194,20 @@ pub spec fn serves_best_first(before: Lineup, after: Lineup) -> Bool {
   }
 }
 
-// Goes down the order from the top, and offers each waiting entry its best choice of these items.
-pub fn Lineup.hand_out(edit self, items: Map<Variant, Size>) {
+// Goes down the order from the top, and offers each waiting entry its best choice of the free
+// items. It looks only for takers of `added`, since nobody can take what was free already.
+pub fn Lineup.hand_out(edit self, edit free: Map<Variant, Size>, added: [Variant]) {
+  proved require every variant: Variant {
+    every at in 0..@places.size {
+      if @would_take(at, variant) and quantity_of(free, variant) > 0 { added.has(variant) }
+    }
+  }
+
+  spec items = old free
   claim only_adds_offers(old self, self)
   claim every variant: Variant {
-    held(@places, variant) <= held(old @places, variant) + quantity_of(items, variant)
+    held(@places, variant) + quantity_of(free, variant)
+      == held(old @places, variant) + quantity_of(items, variant)
   }
 
   claim skips_nobody(old self, self)
@@ -226,8 +235,7 @@ pub fn Lineup.hand_out(edit self, items: Map<Variant, Size>) {
 
   // Each variant's turn jumps to its next taker, and the soonest turn goes first. So entries are
   // served in order, without a visit to those in between.
-  var left = copy items
-  var turns = Heap.of(items.keys().map(variant => Turn { at: 0, variant }), is_sooner)
+  var turns = Heap.of(added.map(variant => Turn { at: 0, variant }), is_sooner)
   loop {
     decreases (
       @places.count(place => place.status is :waiting),
@@ -242,7 +250,7 @@ pub fn Lineup.hand_out(edit self, items: Map<Variant, Size>) {
     invariant is_heap(turns.items(), is_sooner)
     invariant every variant: Variant {
       every taker in 0..@places.size {
-        if @would_take(taker, variant) and quantity_of(left, variant) > 0 {
+        if @would_take(taker, variant) and quantity_of(free, variant) > 0 {
           any due in turns.items() { due.variant == variant and due.at <= taker }
         }
       }
@@ -255,14 +263,14 @@ pub fn Lineup.hand_out(edit self, items: Map<Variant, Size>) {
     }
 
     invariant every variant: Variant {
-      held(@places, variant) + quantity_of(left, variant)
+      held(@places, variant) + quantity_of(free, variant)
         == held(old @places, variant) + quantity_of(items, variant)
     }
 
     // Nothing has been offered past someone who could still be served.
     invariant every variant: Variant {
       every taker in 0..@places.size {
-        if @would_take(taker, variant) and quantity_of(left, variant) > 0 {
+        if @would_take(taker, variant) and quantity_of(free, variant) > 0 {
           every later in taker..@places.size { @places[later] == (old @places)[later] }
         }
       }
@@ -272,7 +280,7 @@ pub fn Lineup.hand_out(edit self, items: Map<Variant, Size>) {
     invariant every better: Variant {
       every done in 0..@places.size {
         if missed_out(old self, self, done, better) {
-          (old self).would_take(done, better) and quantity_of(left, better) == 0
+          (old self).would_take(done, better) and quantity_of(free, better) == 0
         }
       }
     }
@@ -280,11 +288,11 @@ pub fn Lineup.hand_out(edit self, items: Map<Variant, Size>) {
     spec distance = distance_left(turns.items(), @places.size)
     turn = turns.pop(is_sooner) else return
     prove distance_left(turns.items() + [turn], @places.size) == distance
-    if quantity_of(left, turn.variant) == 0 { continue }
+    if quantity_of(free, turn.variant) == 0 { continue }
     at = @first_taker(turn.variant) else continue
     if at == turn.at {
-      variant = @best_offer(at, left) else panic("the first taker can take something")
-      take_one(edit left, variant)
+      variant = @best_offer(at, free) else panic("the first taker can take something")
+      take_one(edit free, variant)
       @offer(at, variant)
     }
 
@@ -351,7 +359,7 @@ fn take_one(edit items: Map<Variant, Size>, variant: Variant) {
     quantity_of(items, other) == quantity_of(old items, other) - Int(other == variant)
   }
 
-  if items[variant] == 1 { _ = items.swap_remove(variant) } else { items[variant] -= 1 }
+  items[variant] -= 1
 }
 
 fn Lineup.offer(edit self, at: Size, variant: Variant) {

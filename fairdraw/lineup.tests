@@ -17,8 +17,9 @@ fn lineup_of(requests: [(Str, Str)], limit: Limit = 1) -> Lineup {
   Lineup(places, limit)
 }
 
-fn items_of(quantities: [(Str, Size)]) -> Map<Variant, Size> {
-  Map.of(quantities, ((size, quantity)) => (red(size), quantity))
+fn Lineup.hand_out_sizes(edit self, quantities: [(Str, Size)]) {
+  var items = Map.of(quantities, ((size, quantity)) => (red(size), quantity))
+  @hand_out(edit items, items.keys())
 }
 
 fn Lineup.offered_sizes(self) -> Text {
@@ -27,20 +28,20 @@ fn Lineup.offered_sizes(self) -> Text {
 
 test "each entry in turn gets its best choice that's left" {
   var line = lineup_of([("a", "M L"), ("b", "M"), ("c", "XS M L S"), ("d", "L"), ("e", "L")])
-  line.hand_out(items_of([("XS", 0), ("S", 1), ("M", 1), ("L", 2)]))
+  line.hand_out_sizes([("XS", 0), ("S", 1), ("M", 1), ("L", 2)])
   expect line.offered_sizes() == "M - L L -"
 }
 
 test "a household stops at its limit" {
   (limit, sizes) = each((1, "- M - - M"), (2, "- M M - M"))
   var line = lineup_of([("a", "S"), ("a", "M"), ("a", "M"), ("a", "M"), ("b", "M")], limit)
-  line.hand_out(items_of([("M", 9)]))
+  line.hand_out_sizes([("M", 9)])
   expect line.offered_sizes() == sizes
 }
 
 test "a later item goes to the first who is waiting, and not to one who has an offer" {
   var line = lineup_of([("a", "M L"), ("a", "M"), ("b", "M"), ("c", "L"), ("d", "M")])
-  line.hand_out(items_of([("L", 2)]))
-  line.hand_out(items_of([("M", 1)]))
+  line.hand_out_sizes([("L", 2)])
+  line.hand_out_sizes([("M", 1)])
   expect line.offered_sizes() == "L - M L -"
 }

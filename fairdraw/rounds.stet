@@ -9,10 +9,23 @@ pub data Round is Json {
   unpaid: List<Text> = [],    // Their time to pay ran out.
   refunded: List<Text> = [],  // They had paid, in this round or an earlier one.
   struck: List<Text> = [],    // Each one's whole household is struck out.
+  stock: List<StockChange> = [],
 }
 
+// `change` is added to the stock, so a negative one writes items off.
+pub data StockChange { size: Text, color: Text, change: Int }
+
+internal fn StockChange.variant(self) -> Variant { Variant { size: @size, color: @color } }
+
 // Why a round was refused. A Text is an entry's id.
-pub type Refusal = unknown_entry(Text) | no_open_offer(Text) | no_payment(Text)
+pub type Refusal =
+  | unknown_entry(Text)
+  | no_open_offer(Text)
+  | no_payment(Text)
+  | never_stocked(Variant)
+  | repeated_change(Variant)
+  | too_few_free(variant: Variant, free: Int)
+  | too_much_stock(Variant)
 
 Refusal is Shown {
   fn text(self) -> Text {
@@ -20,6 +33,11 @@ Refusal is Shown {
       :unknown_entry(id) => "no entry has the id {id}"
       :no_open_offer(id) => "entry {id} has no open offer"
       :no_payment(id) => "entry {id} has no payment to refund"
+      :never_stocked(variant) => "the release didn't stock any {variant}"
+      :repeated_change(variant) => "the stock of {variant} is changed twice"
+      :too_few_free(variant, free) =>
+        "that would leave fewer {variant} than are open or paid: {free} could be written off"
+      :too_much_stock(variant) => "that would be more {variant} than a release can stock"
     }
   }
 }

@@ -450,3 +450,72 @@ test "the stock's table leaves those at the household limit out of the waiting" 
       == CommandResult { stdout: "{expected}\n" }
   })
 }
+
+fn stock_after(rounds: [Str]) -> List<Text> {
+  run_rounds(rounds, "--print stock").stdout.lines()[1..].map(line => line.words().list().join(" "))
+}
+
+test "a refunded item can be written off before anyone is offered it" with scenarios {
+  rounds = [
+    two_rounds,
+    `{"refunded": ["cy", "ann"], "stock": [{"size": "M", "color": "moss", "change": -1}]}`,
+  ]
+  with_example(() => {
+    expect results_after(rounds, "dee eli") == ["offered M moss", "waiting"]
+    expect stock_after(rounds) == ["M moss 1 0 1 0 1", "L rust 1 0 0 1 0"]
+  })
+}
+
+test "added stock goes to those who wait, and changes no offer" with scenarios {
+  rounds = [`{"stock": [{"size": "M", "color": "moss", "change": 3}]}`]
+  with_example(() => {
+    expect results_after(rounds, "ann dee eli")
+      == ["offered L rust", "offered M moss", "offered M moss"]
+    expect stock_after(rounds) == ["M moss 5 0 4 1 0", "L rust 1 0 1 0 0"]
+  })
+}
+
+test "added and unpaid items go down the order together" with scenarios {
+  rounds = [`{"unpaid": ["bo2"], "stock": [{"size": "L", "color": "rust", "change": 1}]}`]
+  with_example(() => {
+    expect results_after(rounds, "dee eli") == ["offered L rust", "offered M moss"]
+  })
+}
+
+test "a bad refund, strike or change is refused, with its round and what it names" with scenarios {
+  one_more = `{"size": "M", "color": "moss", "change": 1}`
+  mistakes: List<(Text, Text)> = [
+    (`{"refunded": ["cy"]}`, "entry cy has no payment to refund"),
+    (`{"struck": ["zed"]}`, "no entry has the id zed"),
+    (
+      `{"stock": [{"size": "M", "color": "moss", "change": -1}]}`,
+      "that would leave fewer M moss than are open or paid: 0 could be written off",
+    ),
+    (
+      `{"stock": [{"size": "XS", "color": "moss", "change": 1}]}`,
+      "the release didn't stock any XS moss",
+    ),
+    (`{"stock": [` + "{one_more}, {one_more}" + `]}`, "the stock of M moss is changed twice"),
+    (
+      `{"stock": [{"size": "M", "color": "moss", "change": 9223372036854775807}]}`,
+      "that would be more M moss than a release can stock",
+    ),
+  ]
+
+  with_example(() => {
+    for (round, message) in mistakes {
+      expect run_rounds([round]) == refusal("payments, round 1: {message}")
+    }
+  })
+}
+
+test "a change has to be given, and to be a whole number" with scenarios {
+  round = each(
+    `{"stock": [{"size": "M", "color": "moss"}]}`,
+    `{"stock": [{"size": "M", "color": "moss", "change": 0.5}]}`,
+  )
+  with_example(() => {
+    run = run_rounds([round])
+    expect run.exit_code == 2 and run.stdout == "" and run.stderr.contains("stock[0].change")
+  })
+}

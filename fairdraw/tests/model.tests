@@ -1,7 +1,7 @@
 // Compares whole draws with a slow, plain model that calls none of the library's code.
 import fairdraw {
   Draw, Entry, EntryResult, Outcome, PastRelease, PastResult, Release, Round, Status, Stock,
-  StockCount, Variant,
+  StockChange, StockCount, Variant,
 }
 import random
 import sha256
@@ -299,8 +299,14 @@ test "adding entries to a release raises nobody's weight" (world: u32) {
   for row in Draw(few, past).results() { expect weights[row.id] <= row.weight }
 }
 
-// Returns false if the round is refused, and then leaves the rows half changed.
-fn apply_round(edit rows: List<EntryResult>, release: Release, round: Round) -> Bool {
+// Returns false if the round is refused, and then leaves things half changed. It edits the
+// release's own stock, and `listed` is the release as it began.
+fn apply_round(
+  edit rows: List<EntryResult>,
+  edit release: Release,
+  listed: Release,
+  round: Round,
+) -> Bool {
   for id in round.paid {
     edit row = rows.first_where(each => each.id == id) else return false
     :offered(variant) = copy row.status else return false
@@ -328,6 +334,17 @@ fn apply_round(edit rows: List<EntryResult>, release: Release, round: Round) -> 
     }
   }
 
+  for news in round.stock {
+    item = Variant { size: news.size, color: news.color }
+    mentions = round.stock.count(each => each.size == item.size and each.color == item.color)
+    gone = rows.count(row => row.status == :offered(item) or row.status == :paid(item))
+    quantity = stocked(release, item) + news.change
+    if stocked(listed, item) == 0 or mentions > 1 or quantity < gone { return false }
+    for edit line in release.stock {
+      if line.size == item.size and line.color == item.color { line.quantity = quantity }
+    }
+  }
+
   make_offers(edit rows, release)
   true
 }
@@ -343,6 +360,11 @@ fn any_round(rows: [EntryResult], edit rng: random.Rng) -> Round {
     has_paid = row.status is :paid(_) or round.paid.has(row.id)
     if has_paid and rng.below(3) == 0 { round.refunded.push(row.id) }
     if rng.below(30) == 0 { round.struck.push(row.id) }
+  }
+
+  while rng.below(3) == 0 {
+    item = variants[rng.below(4)]
+    round.stock.push(StockChange { size: item.size, color: item.color, change: rng.below(5) - 2 })
   }
 
   muddle(edit round.paid, edit rng)
@@ -378,17 +400,17 @@ fn model_counts(release: Release, rows: [EntryResult]) -> List<StockCount> {
 
 test "whole rounds are applied or refused as the model says" (world: u32) {
   var rng = random.new(world)
-  release = any_release(edit rng)
+  listed = any_release(edit rng)
   past = any_past(edit rng)
-  var draw = Draw(release, past), rows = model_order(release, past)
+  var draw = Draw(listed, past), rows = model_order(listed, past), release = listed
   make_offers(edit rows, release)
   var sent: List<List<EntryResult>> = [rows]
   for _ in 0..12 {
     round = any_round(rows, edit rng)
-    var next_rows = rows
-    if apply_round(edit next_rows, release, round) {
+    var next_rows = rows, next_release = release
+    if apply_round(edit next_rows, edit next_release, listed, round) {
       draw.apply(round)
-      rows = next_rows
+      (rows, release) = (next_rows, next_release)
     } else {
       expect draw.apply(round) fails _
     }
