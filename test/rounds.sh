@@ -6,8 +6,10 @@ export LC_ALL=C
 TIMEFORMAT='%U %S'
 failed=0
 
-# Draws 100,000 entries, and then has each winner fail to pay in a round of their own. It takes a
-# name, the number of sizes, the stock of each, and awk expressions for entry i's home and size.
+# Draws 100,000 entries, and then has each winner fail to pay in a round of their own. In another
+# run, each entry has a round that strikes it out, and refunds and writes off any first offer. It
+# takes a name, the number of sizes, the stock of each, and awk expressions for entry i's home and
+# size.
 check() {
   awk -v sizes="$2" -v quantity="$3" 'BEGIN {
     printf "{\"number\": 1, \"seed\": \"rounds\", \"stock\": ["
@@ -26,12 +28,22 @@ check() {
   awk 'BEGIN { print "[" }
     $5 == "offered" { printf "%s{\"unpaid\": [\"%s\"]}\n", n++ ? "," : "", $2 }
     END { print "]" }' results > payments.json
+  awk 'NR == 1 { print "["; next }
+    { printf "%s{\"struck\": [\"%s\"]", n++ ? "," : "", $2 }
+    $5 == "offered" {
+      printf ", \"paid\": [\"%s\"], \"refunded\": [\"%s\"], ", $2, $2
+      printf "\"stock\": [{\"size\": \"%s\", \"color\": \"red\", \"change\": -1}]", $6
+    }
+    { print "}" }
+    END { print "]" }' results > strikes.json
   { time "$PROGRAM" release.json --payments payments.json > results; } 2>> times
+  { time "$PROGRAM" release.json --payments strikes.json --print stock > stock; } 2>> times
 
   [ "$(grep -c "didn't pay" results)" -eq $(($2 * $3)) ] || { echo "$1: wrong offers"; failed=1; }
+  [ "$(grep -cE 'red( +0){5}$' stock)" -eq "$2" ] || { echo "$1: wrong stock"; failed=1; }
   awk -v name="$1" '{ cpu[NR] = $1 + $2 } END {
-    if (cpu[2] <= 4 * cpu[1] + 1) exit
-    print name ": " cpu[1] " s to draw, but " cpu[2] " s with payments"
+    if (cpu[2] <= 4 * cpu[1] + 1 && cpu[3] <= 4 * cpu[1] + 1) exit
+    print name ": " cpu[1] " s to draw, " cpu[2] " s with payments and " cpu[3] " s with strikes"
     exit 1
   }' times || failed=1
 }
