@@ -11,11 +11,11 @@ import json { Json }
 import ./history { History, recent_losses }
 import ./households { Link, are_tied }
 import ./inventory { Inventory }
-import ./lineup { Lineup, Place, held }
+import ./lineup { Lineup, Place, held, households_in, is_indexed, stay_together }
 import ./order { Lottery }
 import ./releases { quantity_of }
 import ./reruns
-import ./rounds { Plan }
+import ./rounds { Plan, has_open_offer }
 
 pub type Release = releases.Release
 pub type Stock = releases.Stock
@@ -59,6 +59,8 @@ pub type Draw {
   }
   // An id finds its own entry, and no other.
   claim is_indexed(@line.places, @positions)
+  // A strike relies on this to find all of a household.
+  claim stay_together(households_in(@line.places))
   // The order, the households, the weights and the limits never change, and no offer is forgotten.
   claim every method {
     @number == old @number
@@ -85,15 +87,6 @@ spec fn can_become(was: Status, now: Status) -> Bool {
     :paid(variant) => now == was or now == :refunded(variant)
     else => now == was
   }
-}
-
-spec fn is_indexed(places: [Place], positions: Map<Text, Size>) -> Bool {
-  (every at, place in places { positions.get(place.entry.id) == at })
-    and every id, at in positions { at < places.size and places[at].entry.id == id }
-}
-
-spec fn has_open_offer(places: [Place], id: Str) -> Bool {
-  any place in places { place.entry.id == id and place.status is :offered(_) }
 }
 
 // Draws the order, and makes the first offers. Past releases may come in any order.
@@ -172,7 +165,6 @@ spec fn merges_duplicates(places: [Place]) -> Bool {
 }
 
 spec fn entries_in(places: [Place]) -> [Entry] { places.map(place => place.entry) }
-spec fn households_in(places: [Place]) -> [Text] { places.map(place => place.household) }
 spec fn weights_in(places: [Place]) -> [Int] { places.map(place => place.weight) }
 
 // It doesn't call `Entry.links`, as the code does, so that the claims would catch a slip there.
@@ -299,6 +291,7 @@ fn drawn_places(
   claim result.all(place => place.status is :waiting | :ineligible(_))
   claim judges_eligibility(result, stock)
   claim merges_duplicates(result)
+  claim stay_together(households_in(result))
   claim is_grouped(entries_in(result), households_in(result))
   claim is_named(entries_in(result), households_in(result))
   claim is_weighted(entries_in(result), weights_in(result), past, recent_releases)

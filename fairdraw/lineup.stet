@@ -60,6 +60,25 @@ pub spec fn offers_to(places: [Place], household: Text) -> Int {
   places.count(place => place.household == household and place.status.had_offer())
 }
 
+pub spec fn households_in(places: [Place]) -> [Text] { places.map(place => place.household) }
+
+// No stranger comes between two entries of one household.
+pub spec fn stay_together(names: [Text]) -> Bool {
+  opaque
+  every c in 0..names.size {
+    every b in 0..c {
+      every a in 0..b {
+        if names[a] == names[c] { names[b] == names[c] }
+      }
+    }
+  }
+}
+
+pub spec fn is_indexed(places: [Place], positions: Map<Text, Size>) -> Bool {
+  (every at, place in places { positions.get(place.entry.id) == at })
+    and every id, at in positions { at < places.size and places[at].entry.id == id }
+}
+
 pub type Lineup {
   pub readonly places: List<Place>,
   pub readonly limit: Limit,

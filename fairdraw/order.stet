@@ -23,6 +23,16 @@ pub fn Lottery.order(self, ids: [Text], household_of: [Size], weights: [Int]) ->
     }
   }
 
+  claim every c in 0..result.size {
+    every b in 0..c {
+      every a in 0..b {
+        if household_of[result[a]] == household_of[result[c]] {
+          household_of[result[b]] == household_of[result[c]]
+        }
+      }
+    }
+  }
+
   var lowest_tickets = Map<Size, u64>(), keys = List<(u64, Size, u64)>()
   for entry, household in household_of {
     invariant every each, ticket in lowest_tickets {
@@ -30,7 +40,9 @@ pub fn Lottery.order(self, ids: [Text], household_of: [Size], weights: [Int]) ->
     }
 
     invariant keys.size == entry
-    invariant every done, key in keys { lowest_tickets.get(household_of[done]) == key.0 }
+    invariant every done, key in keys {
+      lowest_tickets.get(household_of[done]) == key.0 and household_of[done] == key.1
+    }
 
     lowest = lowest_tickets.get_or_insert_by(
       household,

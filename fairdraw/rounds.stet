@@ -42,6 +42,10 @@ Refusal is Shown {
   }
 }
 
+pub spec fn has_open_offer(places: [Place], id: Str) -> Bool {
+  any place in places { place.entry.id == id and place.status is :offered(_) }
+}
+
 // What a round would do to the entries. It's worked out beside the draw, so that a round can be
 // refused at its last step with nothing to undo, and without the cost of copying the draw.
 pub data Plan {
