@@ -345,10 +345,89 @@ fn Lineup.first_taker(edit self, variant: Variant) -> Size? {
   none
 }
 
+// Each of these statuses is one that a round's news could give the place at its position.
+pub spec fn can_settle(places: [Place], statuses: Map<Size, Status>) -> Bool {
+  every at, now in statuses {
+    at < places.size and match places[at].status {
+      :waiting => now is :struck_out
+      :offered(variant) =>
+        now is :paid(item) | :unpaid(item) | :refunded(item) | :withdrawn(item) and item == variant
+      :paid(variant) => now == :refunded(variant)
+      else => false
+    }
+  }
+}
+
+pub spec fn settled(places: [Place], statuses: Map<Size, Status>) -> [Place] {
+  opaque
+
+  claim result.size == places.size
+  claim every at, place in places {
+    result[at] == Place { ..place, status: statuses.get(at) else place.status }
+  }
+
+  claim if can_settle(places, statuses) {
+    every variant: Variant {
+      held(result, variant) + freed_by(statuses, variant) == held(places, variant)
+    }
+  }
+
+  var so_far = places
+  for at, status in statuses {
+    invariant so_far.size == places.size
+    invariant every each, was in places {
+      so_far[each]
+        == if _rest.has(each) {
+          was
+        } else {
+          Place { ..was, status: statuses.get(each) else was.status }
+        }
+    }
+
+    invariant if can_settle(places, statuses) {
+      every variant: Variant {
+        held(so_far, variant) + freed_by(statuses, variant)
+          == held(places, variant) + _rest.entry_list().count(each => each.value.frees(variant))
+      }
+    }
+
+    if at < places.size {
+      so_far = so_far.with_item_at(at, Place { ..places[at], status })
+    }
+  }
+
+  so_far
+}
+
 // Gives the places at these positions their new statuses. An offer that has ended still counts
 // against its household.
 pub fn Lineup.settle(edit self, statuses: Map<Size, Status>) {
-  for at, status in statuses { @places[at].status = status }
+  proved require can_settle(@places, statuses)
+  claim @limit == old @limit and @places == settled(old @places, statuses)
+  claim every household: Text {
+    offers_to(@places, household) == offers_to(old @places, household)
+  }
+
+  for at, status in statuses {
+    invariant @limit == old @limit and @places.size == (old @places).size
+    invariant every each, was in old @places {
+      @places[each] == if _rest.has(each) { was } else { settled(old @places, statuses)[each] }
+    }
+
+    invariant every household: Text {
+      offers_to(@places, household) == offers_to(old @places, household)
+    }
+
+    @places[at].status = status
+  }
+}
+
+spec fn Status.frees(self, variant: Variant) -> Bool {
+  self is :unpaid(item) | :refunded(item) | :withdrawn(item) and item == variant
+}
+
+pub spec fn freed_by(statuses: Map<Size, Status>, variant: Variant) -> Int {
+  statuses.entry_list().count(each => each.value.frees(variant))
 }
 
 fn Lineup.best_offer(self, at: Size, items: Map<Variant, Size>) -> Variant? {

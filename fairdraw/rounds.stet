@@ -1,6 +1,6 @@
 // The news that a shop gives a draw once offers are out, and what it means for each entry.
 import json { Json }
-import ./lineup { Place, Status }
+import ./lineup { Place, Status, households_in, is_indexed, stay_together }
 import ./releases { Variant, quantity_of }
 
 // Its lists are applied in this order, and only then are the free items offered.
@@ -46,11 +46,76 @@ pub spec fn has_open_offer(places: [Place], id: Str) -> Bool {
   any place in places { place.entry.id == id and place.status is :offered(_) }
 }
 
+// One of these ids is that of an entry in the household.
+pub spec fn names(ids: [Text], household: Text, places: [Place]) -> Bool {
+  any place in places { place.household == household and ids.has(place.entry.id) }
+}
+
+// Every id in the round may be in the list that it's in.
+pub spec fn has_sound_ids(round: Round, places: [Place]) -> Bool {
+  can_pay(round.paid, places)
+    and (every id in round.unpaid { can_lapse(id, round.paid, places) })
+    and (every id in round.refunded { can_refund(id, round.paid, places) })
+    and every id in round.struck { is_entered(id, places) }
+}
+
+spec fn can_pay(ids: [Text], places: [Place]) -> Bool {
+  every at, id in ids { has_open_offer(places, id) and not ids[..at].has(id) }
+}
+
+spec fn can_lapse(id: Text, paid: [Text], places: [Place]) -> Bool {
+  has_open_offer(places, id) and not paid.has(id)
+}
+
+spec fn can_refund(id: Text, paid: [Text], places: [Place]) -> Bool {
+  any place in places {
+    place.entry.id == id
+      and (place.status is :paid(_) or (place.status is :offered(_) and paid.has(id)))
+  }
+}
+
+spec fn is_entered(id: Text, places: [Place]) -> Bool {
+  any place in places { place.entry.id == id }
+}
+
+// What a round's news makes of an entry, before any free item is offered.
+pub spec fn status_after(
+  place: Place,
+  paid: [Text],
+  unpaid: [Text],
+  refunded: [Text],
+  is_struck: Bool,
+) -> Status {
+  id = place.entry.id
+  match place.status {
+    :offered(item) if paid.has(id) => if refunded.has(id) { :refunded(item) } else { :paid(item) }
+    :offered(item) if unpaid.has(id) => :unpaid(item)
+    :offered(item) if is_struck => :withdrawn(item)
+    :paid(item) if refunded.has(id) => :refunded(item)
+    :waiting if is_struck => :struck_out
+    else => place.status
+  }
+}
+
 // What a round would do to the entries. It's worked out beside the draw, so that a round can be
 // refused at its last step with nothing to undo, and without the cost of copying the draw.
 pub data Plan {
   statuses: Map<Size, Status> = Map(),  // It has only the places that change.
   struck: Set<Text> = Set(),            // These households weren't struck out before.
+}
+
+// The plan has the effect of just these lists, and of its own strikes.
+pub spec fn Plan.covers(
+  self,
+  places: [Place],
+  paid: [Text],
+  unpaid: [Text],
+  refunded: [Text],
+) -> Bool {
+  lineup.can_settle(places, @statuses) and every at, place in places {
+    (@statuses.get(at) else place.status)
+      == status_after(place, paid, unpaid, refunded, @struck.has(place.household))
+  }
 }
 
 pub fn Plan.new(
@@ -59,24 +124,54 @@ pub fn Plan.new(
   positions: Map<Text, Size>,
   struck_before: Set<Text>,
 ) -> Plan {
+  proved require is_indexed(places, positions) and stay_together(households_in(places))
+  claim succeeds == has_sound_ids(round, places)
+  claim if succeeds {
+    result.covers(places, round.paid, round.unpaid, round.refunded)
+  }
+
+  claim if succeeds { result.strikes(round.struck, places, struck_before) }
+
   var plan = Plan {}
-  plan.pay(round.paid, places, positions)
-  plan.lapse(round.unpaid, places, positions)
-  plan.refund(round.refunded, places, positions)
-  plan.strike(round.struck, places, positions, struck_before)
+  plan.pay(round, places, positions)
+  plan.lapse(round, places, positions)
+  plan.refund(round, places, positions)
+  plan.strike(round, places, positions, struck_before)
   plan
 }
 
-fn Plan.pay(edit self, ids: [Text], places: [Place], positions: Map<Text, Size>) {
-  for id in ids {
+pub spec fn Plan.strikes(self, ids: [Text], places: [Place], struck_before: Set<Text>) -> Bool {
+  every household: Text {
+    @struck.has(household) == (names(ids, household, places) and not struck_before.has(household))
+  }
+}
+
+fn Plan.pay(edit self, round: Round, places: [Place], positions: Map<Text, Size>) {
+  proved require is_indexed(places, positions) and @struck.is_empty()
+  proved require @covers(places, [], [], [])
+  claim succeeds == can_pay(round.paid, places)
+  claim if succeeds { @covers(places, round.paid, [], []) }
+
+  for done, id in round.paid {
+    invariant @covers(places, round.paid[..done], [], [])
+    invariant can_pay(round.paid[..done], places)
+
     at = position_of(id, positions)
     :offered(variant) = @status_at(at, places) else fail Refusal.no_open_offer(id)
     @statuses[at] = :paid(variant)
   }
 }
 
-fn Plan.lapse(edit self, ids: [Text], places: [Place], positions: Map<Text, Size>) {
-  for id in ids {
+fn Plan.lapse(edit self, round: Round, places: [Place], positions: Map<Text, Size>) {
+  proved require is_indexed(places, positions) and @struck.is_empty()
+  proved require @covers(places, round.paid, [], [])
+  claim succeeds == every id in round.unpaid { can_lapse(id, round.paid, places) }
+  claim if succeeds { @covers(places, round.paid, round.unpaid, []) }
+
+  for done, id in round.unpaid {
+    invariant @covers(places, round.paid, round.unpaid[..done], [])
+    invariant every each in round.unpaid[..done] { can_lapse(each, round.paid, places) }
+
     at = position_of(id, positions)
     if @statuses.get(at) is some(:unpaid(_)) { continue }
     :offered(variant) = @status_at(at, places) else fail Refusal.no_open_offer(id)
@@ -84,8 +179,16 @@ fn Plan.lapse(edit self, ids: [Text], places: [Place], positions: Map<Text, Size
   }
 }
 
-fn Plan.refund(edit self, ids: [Text], places: [Place], positions: Map<Text, Size>) {
-  for id in ids {
+fn Plan.refund(edit self, round: Round, places: [Place], positions: Map<Text, Size>) {
+  proved require is_indexed(places, positions) and @struck.is_empty()
+  proved require @covers(places, round.paid, round.unpaid, [])
+  claim succeeds == every id in round.refunded { can_refund(id, round.paid, places) }
+  claim if succeeds { @covers(places, round.paid, round.unpaid, round.refunded) }
+
+  for done, id in round.refunded {
+    invariant @covers(places, round.paid, round.unpaid, round.refunded[..done])
+    invariant every each in round.refunded[..done] { can_refund(each, round.paid, places) }
+
     at = position_of(id, positions)
     if @statuses.get(at) is some(:refunded(_)) { continue }
     :paid(variant) = @status_at(at, places) else fail Refusal.no_payment(id)
@@ -95,12 +198,22 @@ fn Plan.refund(edit self, ids: [Text], places: [Place], positions: Map<Text, Siz
 
 fn Plan.strike(
   edit self,
-  ids: [Text],
+  round: Round,
   places: [Place],
   positions: Map<Text, Size>,
   struck_before: Set<Text>,
 ) {
-  for id in ids {
+  proved require is_indexed(places, positions) and stay_together(households_in(places))
+  proved require @covers(places, round.paid, round.unpaid, round.refunded) and @struck.is_empty()
+  claim succeeds == every id in round.struck { is_entered(id, places) }
+  claim if succeeds { @covers(places, round.paid, round.unpaid, round.refunded) }
+  claim if succeeds { @strikes(round.struck, places, struck_before) }
+
+  for done, id in round.struck {
+    invariant @covers(places, round.paid, round.unpaid, round.refunded)
+    invariant @strikes(round.struck[..done], places, struck_before)
+    invariant every each in round.struck[..done] { is_entered(each, places) }
+
     at = position_of(id, positions)
 
     // The shop may name all of a reseller's many entries, so each household is visited only once.
@@ -113,17 +226,43 @@ fn Plan.strike(
 // A household's entries are next to each other in the order.
 fn Plan.strike_household(edit self, named: Size, places: [Place]) {
   require named < places.size
+  proved require stay_together(households_in(places)) and lineup.can_settle(places, @statuses)
+  claim lineup.can_settle(places, @statuses)
+  claim every at, place in places {
+    @status_at(at, places)
+      == struck_if((old self).status_at(at, places), place.household == places[named].household)
+  }
 
   household = places[named].household
   var first = named
-  while first > 0 and places[first - 1].household == household { first -= 1 }
+  while first > 0 and places[first - 1].household == household {
+    invariant first <= named and places[first].household == household
+
+    first -= 1
+  }
+
+  prove every at in 0..first { households_in(places)[at] != households_in(places)[first] }
   for at in first..places.size {
+    invariant lineup.can_settle(places, @statuses)
+    invariant every each, place in places {
+      @status_at(each, places)
+        == struck_if((old self).status_at(each, places), each < at and place.household == household)
+    }
+
     if places[at].household != household { break }
     match @status_at(at, places) {
       :offered(variant) => @statuses[at] = :withdrawn(variant)
       :waiting => @statuses[at] = :struck_out
       else => {}
     }
+  }
+}
+
+spec fn struck_if(status: Status, is_struck: Bool) -> Status {
+  match status {
+    :offered(item) if is_struck => :withdrawn(item)
+    :waiting if is_struck => :struck_out
+    else => status
   }
 }
 
@@ -139,6 +278,10 @@ fn Plan.status_at(self, at: Size, places: [Place]) -> Status {
 
 // Counts the items that would be free again.
 pub fn Plan.freed(self) -> Map<Variant, Size> {
+  claim every variant: Variant {
+    quantity_of(result, variant) == lineup.freed_by(@statuses, variant)
+  }
+
   var freed = Map<Variant, Size>()
   for _, status in @statuses {
     if status is :unpaid(variant) | :refunded(variant) | :withdrawn(variant) {
