@@ -45,10 +45,12 @@ pub type Draw {
   positions: Map<Text, Size>,
   struck: Set<Text> = Set(),
 }
-  // No variant has more offers open or paid than were stocked.
+  // No variant has more offers open or paid than its stock, and the rest of that is free.
   claim every variant: Variant {
-    held(@line.places, variant) <= quantity_of(@items.stock, variant)
+    held(@line.places, variant) + quantity_of(@items.free, variant)
+      == quantity_of(@items.stock, variant)
   }
+  claim @items.stock.keys() == @items.listed.keys()
   // Nobody waits for a variant that's still on the shelf.
   claim every variant: Variant {
     every at in 0..@line.places.size {
@@ -61,6 +63,18 @@ pub type Draw {
   claim is_indexed(@line.places, @positions)
   // A strike relies on this to find all of a household.
   claim stay_together(households_in(@line.places))
+  // A household that's struck out has no open offer and nobody waiting, and no other has lost
+  // either.
+  claim every place in @line.places {
+    if @struck.has(place.household) {
+      place.status is not :offered(_) | :waiting | :at_household_limit
+    } else {
+      place.status is not :withdrawn(_) | :struck_out | :at_household_limit
+    }
+  }
+  claim every method {
+    every household in old @struck { @struck.has(household) }
+  }
   // The order, the households, the weights and the limits never change, and no offer is forgotten.
   claim every method {
     @number == old @number
@@ -99,6 +113,15 @@ pub fn Draw.new(release: Release, past: [PastRelease]) -> Draw fails Problem {
     every variant: Variant {
       quantity_of(result.items.stock, variant) == releases.listed_quantity(release.stock, variant)
     }
+  }
+
+  claim if succeeds {
+    identical(result.items.listed, result.items.stock) and result.struck.is_empty()
+  }
+
+  claim if succeeds {
+    result.items.listed.keys()
+      == release.stock.map(line => Variant { size: line.size, color: line.color })
   }
 
   claim if succeeds { result.line.limit == release.household_limit }
@@ -340,14 +363,78 @@ fn positions_by_id(places: [Place]) -> Map<Text, Size> {
 
 // Applies a round's news, and then offers all the free items down the drawn order together.
 pub fn Draw.apply(edit self, round: Round) fails Refusal {
+  spec told = rounds.after_news(round, old @line.places)
+
+  claim never panics
+  claim terminates
+  claim succeeds
+    == (rounds.has_sound_ids(round, old @line.places) and can_change(round.stock, old @items, told))
   claim if fails { identical(self, old self) }
 
+  // Apart from the news, the only change is that some who were waiting get offers.
+  claim if succeeds {
+    every at, was in told {
+      @line.places[at] == was or (was.status is :waiting and @line.places[at].status is :offered(_))
+    }
+  }
+
+  claim if succeeds {
+    every variant: Variant {
+      quantity_of(@items.stock, variant)
+        == quantity_of(old @items.stock, variant) + inventory.change_to(round.stock, variant)
+    }
+  }
+
+  claim if succeeds {
+    every household: Text {
+      @struck.has(household)
+        == ((old @struck).has(household) or rounds.names(round.struck, household, old @line.places))
+    }
+  }
+
+  // Nobody loses an item unless the shop named them, or else struck them out before they paid.
+  claim every at, was in old @line.places {
+    match was.status {
+      :paid(_) => @line.places[at] == was or round.refunded.has(was.entry.id)
+      :offered(item) => @line.places[at].status.holds(item)
+        or round.unpaid.has(was.entry.id)
+        or round.refunded.has(was.entry.id)
+        or @struck.has(was.household)
+      else => true
+    }
+  }
+
+  claim lineup.skips_nobody(old @line, @line)
+
+  // Each new offer is the entry's best choice that was left.
+  claim lineup.serves_best_first(old @line, @line)
+  claim every better: Variant {
+    every at in 0..@line.places.size {
+      if lineup.missed_out(old @line, @line, at, better) {
+        held(@line.places, better) == quantity_of(@items.stock, better)
+      }
+    }
+  }
+
+  // Payments alone bring no new offer.
+  claim if succeeds and round == (Round { paid: round.paid }) { @line.places == told }
+
   plan = Plan(round, @line.places, @positions, @struck)
+  prove lineup.settled(@line.places, plan.statuses) == told
   freed = plan.freed()
   @items.update(freed, round.stock)  // It's the last step that can fail, so it's the first to edit.
   @line.settle(plan.statuses)
   @struck.add_all(plan.struck)
   @line.hand_out(edit @items.free, freed.keys() + round.stock.map(line => line.variant()))
+}
+
+// Each change is to something else that the release stocked, and leaves enough for these places.
+spec fn can_change(changes: [StockChange], items: Inventory, places: [Place]) -> Bool {
+  changes.all_distinct(line => (line.size, line.color)) and every line in changes {
+    variant = Variant { size: line.size, color: line.color }
+    quantity_of(items.listed, variant) > 0
+      and held(places, variant) <= quantity_of(items.stock, variant) + line.change <= 1 << 56
+  }
 }
 
 // Records that an entry has paid for its open offer.
@@ -443,7 +530,17 @@ pub fn Draw.results(self) -> List<EntryResult> {
 }
 
 // Returns the counts for each of the release's stock lines, in its order.
-pub fn Draw.stock_counts(self) -> List<StockCount> { inventory.counts_of(@items.stock, @line) }
+pub fn Draw.stock_counts(self) -> List<StockCount> {
+  claim result.size == @items.listed.size
+  claim every at, variant in @items.listed.keys() {
+    inventory.describes(result[at], variant, quantity_of(@items.stock, variant), @line)
+  }
+
+  // The shop never sees that it has oversold, or that someone waits for what's on the shelf.
+  claim every row in result { row.free == 0 or (row.free > 0 and row.waiting == 0) }
+
+  inventory.counts_of(@items.stock, @line)
+}
 
 // Fails unless the results follow from `sent`, which are those that the shop last acted on. Call it
 // once every round of payments has been applied.

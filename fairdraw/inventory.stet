@@ -1,5 +1,5 @@
 // How many there are of each size and color, and what has become of them.
-import ./lineup { Lineup }
+import ./lineup { Lineup, Place, offers_to }
 import ./releases { Variant, quantity_of }
 import ./rounds { Refusal, StockChange }
 
@@ -11,19 +11,82 @@ pub data Inventory {
   free: Map<Variant, Size>,    // This many of those are neither open nor paid.
 }
 
+pub spec fn change_to(changes: [StockChange], variant: Variant) -> Int {
+  changes.sum(line => if line.size == variant.size and line.color == variant.color {
+    line.change
+  } else {
+    0
+  })
+}
+
+spec fn Inventory.allows(self, line: StockChange, freed: Map<Variant, Size>) -> Bool {
+  variant = line.variant()
+  quantity_of(@listed, variant) > 0
+    and quantity_of(@free, variant) + quantity_of(freed, variant) + line.change >= 0
+    and quantity_of(@stock, variant) + line.change <= max_quantity
+}
+
 // Takes back the items that a round frees, and then makes its changes to the stock.
 pub fn Inventory.update(edit self, freed: Map<Variant, Size>, changes: [StockChange]) {
+  proved require @stock.keys() == @listed.keys()
+  proved require every variant: Variant {
+    quantity_of(@free, variant) + quantity_of(freed, variant) <= quantity_of(@stock, variant)
+  }
+
+  claim succeeds
+    == (changes.all_distinct(line => (line.size, line.color))
+      and every line in changes { (old self).allows(line, freed) })
+  claim if fails { identical(self, old self) }
+  claim identical(@listed, old @listed) and @stock.keys() == @listed.keys()
+  claim if succeeds {
+    every variant: Variant {
+      quantity_of(@stock, variant) == quantity_of(old @stock, variant) + change_to(changes, variant)
+        and quantity_of(@free, variant)
+          == quantity_of(old @free, variant)
+            + quantity_of(freed, variant)
+            + change_to(changes, variant)
+    }
+  }
+
   @check_changes(changes, freed)
-  for variant, count in freed { add_to(edit @free, variant, count) }
-  for line in changes {
+  for variant, count in freed {
+    invariant every each: Variant {
+      quantity_of(@free, each)
+        == quantity_of(old @free, each) + if _rest.has(each) { 0 } else { quantity_of(freed, each) }
+    }
+
+    add_to(edit @free, variant, count)
+  }
+
+  for done, line in changes {
+    invariant @stock.keys() == @listed.keys()
+    invariant every each: Variant {
+      quantity_of(@stock, each) == quantity_of(old @stock, each) + change_to(changes[..done], each)
+        and quantity_of(@free, each)
+          == quantity_of(old @free, each)
+            + quantity_of(freed, each)
+            + change_to(changes[..done], each)
+    }
+
+    prove change_to(changes[..done], line.variant()) == 0
     add_to(edit @stock, line.variant(), line.change)
     add_to(edit @free, line.variant(), line.change)
   }
 }
 
 fn Inventory.check_changes(self, changes: [StockChange], freed: Map<Variant, Size>) {
+  claim succeeds
+    == (changes.all_distinct(line => (line.size, line.color))
+      and every line in changes { @allows(line, freed) })
+
   var seen = Set<Variant>()
-  for line in changes {
+  for done, line in changes {
+    invariant changes[..done].all_distinct(each => (each.size, each.color))
+    invariant every each in changes[..done] { @allows(each, freed) }
+    invariant every item: Variant {
+      seen.has(item) == changes[..done].any(each => each.variant() == item)
+    }
+
     variant = line.variant()
     if quantity_of(@listed, variant) == 0 { fail Refusal.never_stocked(variant) }
     if not seen.add(variant) { fail Refusal.repeated_change(variant) }
@@ -37,6 +100,8 @@ fn Inventory.check_changes(self, changes: [StockChange], freed: Map<Variant, Siz
 }
 
 fn add_to(edit items: Map<Variant, Size>, variant: Variant, change: Int) {
+  require -quantity_of(items, variant) <= change <= max_quantity - quantity_of(items, variant)
+
   items[variant] = quantity_of(items, variant) + change
 }
 
@@ -50,9 +115,37 @@ pub data StockCount {
   waiting: Int,  // These entries chose it, and their result is `waiting`.
 }
 
+pub spec fn describes(row: StockCount, variant: Variant, quantity: Int, line: Lineup) -> Bool {
+  row.size == variant.size
+    and row.color == variant.color
+    and row.stock == quantity
+    and row.paid == line.places.count(place => place.status == :paid(variant))
+    and row.open == line.places.count(place => place.status == :offered(variant))
+    and row.paid + row.open + row.free == quantity
+    and row.waiting == line.places.count(place => waits_for(place, variant, line))
+}
+
+spec fn waits_for(place: Place, variant: Variant, line: Lineup) -> Bool {
+  place.status is :waiting
+    and offers_to(line.places, place.household) < line.limit
+    and place.entry.choices.has(variant)
+}
+
 pub fn counts_of(stock: Map<Variant, Size>, line: Lineup) -> List<StockCount> {
+  claim result.size == stock.size
+  claim every at, variant in stock.keys() {
+    describes(result[at], variant, quantity_of(stock, variant), line)
+  }
+
   var payments = Map<Variant, Int>(), offers = Map<Variant, Int>(), takers = Map<Variant, Int>()
-  for place in line.places {
+  for at, place in line.places {
+    invariant every item: Variant {
+      done = line.places[..at]
+      (payments.get(item) else 0) == done.count(each => each.status == :paid(item))
+        and (offers.get(item) else 0) == done.count(each => each.status == :offered(item))
+        and (takers.get(item) else 0) == done.count(each => waits_for(each, item, line))
+    }
+
     match place.status {
       :paid(variant) => payments.increment(variant)
       :offered(variant) => offers.increment(variant)
@@ -78,5 +171,10 @@ pub fn counts_of(stock: Map<Variant, Size>, line: Lineup) -> List<StockCount> {
 
 // An entry may have repeated a choice.
 fn count_once(edit counts: Map<Variant, Int>, choices: [Variant]) {
+  proved require every _, count in counts { count < Int.max_value() }
+  claim every item: Variant {
+    (counts.get(item) else 0) == ((old counts).get(item) else 0) + Int(choices.has(item))
+  }
+
   for choice in Set.of(choices) { counts.increment(choice) }
 }

@@ -223,7 +223,9 @@ pub fn Lineup.hand_out(edit self, edit free: Map<Variant, Size>, added: [Variant
   }
 
   spec items = old free
+  claim terminates
   claim only_adds_offers(old self, self)
+  claim if added.is_empty() { @places == old @places }
   claim every variant: Variant {
     held(@places, variant) + quantity_of(free, variant)
       == held(old @places, variant) + quantity_of(items, variant)
@@ -275,6 +277,7 @@ pub fn Lineup.hand_out(edit self, edit free: Map<Variant, Size>, added: [Variant
       }
     }
 
+    invariant if added.is_empty() { turns.items().is_empty() and @places == old @places }
     invariant only_adds_offers(old self, self)
     invariant skips_nobody(old self, self)
     invariant every household: Text {
@@ -307,8 +310,10 @@ pub fn Lineup.hand_out(edit self, edit free: Map<Variant, Size>, added: [Variant
     spec distance = distance_left(turns.items(), @places.size)
     turn = turns.pop(is_sooner) else return
     prove distance_left(turns.items() + [turn], @places.size) == distance
+    prove 0 <= distance_left(turns.items(), @places.size) < distance
     if quantity_of(free, turn.variant) == 0 { continue }
     at = @first_taker(turn.variant) else continue
+    prove turn.at <= at < @places.size
     if at == turn.at {
       variant = @best_offer(at, free) else panic("the first taker can take something")
       take_one(edit free, variant)
@@ -316,6 +321,7 @@ pub fn Lineup.hand_out(edit self, edit free: Map<Variant, Size>, added: [Variant
     }
 
     spec next_turns = turns.items() + [Turn { ..turn, at }]
+    prove distance_left(next_turns, @places.size) == distance - (at - turn.at)
     turns.push(Turn { ..turn, at }, is_sooner)
     prove distance_left(turns.items(), @places.size) == distance_left(next_turns, @places.size)
   }
@@ -472,6 +478,9 @@ fn Lineup.offer(edit self, at: Size, variant: Variant) {
   claim every household: Text {
     offers_to(@places, household) >= offers_to(old @places, household)
   }
+
+  claim @places.count(place => place.status is :waiting)
+    < (old @places).count(place => place.status is :waiting)
 
   @places[at].status = :offered(variant)
   @offer_counts.increment(@places[at].household)

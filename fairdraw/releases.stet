@@ -95,12 +95,15 @@ pub fn stock_by_variant(stock: [Stock]) -> Map<Variant, Size> {
     }
   }
 
+  claim if succeeds { result.keys() == stock.map(line => line.variant()) }
+
   var quantities = Map<Variant, Size>()
   for at, line in stock {
     invariant every variant: Variant {
       quantity_of(quantities, variant) == listed_quantity(stock[..at], variant)
     }
 
+    invariant quantities.keys() == stock[..at].map(each => each.variant())
     invariant stock[..at].all_distinct(each => (each.size, each.color))
     invariant every variant: Variant {
       quantities.has(variant)

@@ -78,8 +78,18 @@ spec fn is_entered(id: Text, places: [Place]) -> Bool {
   any place in places { place.entry.id == id }
 }
 
-// What a round's news makes of an entry, before any free item is offered.
-pub spec fn status_after(
+// What a round's news makes of the places, before any free item is offered.
+pub spec fn after_news(round: Round, places: [Place]) -> [Place] {
+  places.map(place => {
+    is_struck = names(round.struck, place.household, places)
+    Place {
+      ..place,
+      status: status_after(place, round.paid, round.unpaid, round.refunded, is_struck),
+    }
+  })
+}
+
+spec fn status_after(
   place: Place,
   paid: [Text],
   unpaid: [Text],
@@ -281,6 +291,8 @@ pub fn Plan.freed(self) -> Map<Variant, Size> {
   claim every variant: Variant {
     quantity_of(result, variant) == lineup.freed_by(@statuses, variant)
   }
+
+  claim if (every _, status in @statuses { status is :paid(_) }) { result.is_empty() }
 
   var freed = Map<Variant, Size>()
   for _, status in @statuses {
