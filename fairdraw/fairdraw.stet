@@ -699,3 +699,36 @@ spec fn took_part(places: [Place], household: Text) -> Bool {
     place.household == household and place.status is not :ineligible(_) | :struck_out
   }
 }
+
+// Whatever rounds follow a strike, the household has just the offers that it had then.
+pub proof fn struck_households_get_no_offer(before: Draw, after: Draw, household: Text) {
+  // Draw claims this of every method.
+  require keeps_promises(before.line, after.line)
+  require before.struck.has(household)
+  claim every at, was in before.line.places {
+    if was.household == household {
+      now = after.line.places[at].status
+      now is not :offered(_) and now.offer() == was.status.offer()
+    }
+  }
+}
+
+// It has the same setting as `missing_out_adds_a_loss`.
+pub proof fn struck_households_earn_no_loss(
+  draw: Draw,
+  at: Size,
+  past: [PastRelease],
+  count: Size,
+) {
+  require past.all(earlier => earlier.number < draw.number)
+  require at < draw.line.places.size and count >= 1
+  require is_grouped(entries_in(draw.line.places), households_in(draw.line.places))
+  require draw.struck.has(draw.line.places[at].household)
+  claim if draw.record() returns record
+      and draw.line.places[at].entry.links() returns links
+      and not links.is_empty() {
+    recent_losses(past + [record], count, links) <= recent_losses(past, count - 1, links)
+  }
+
+  missing_out_adds_a_loss(draw, at, past, count)
+}
