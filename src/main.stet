@@ -13,7 +13,7 @@ import unicode
 data Options {
   release: cli.File,
   past: List<cli.File>,    // a past release's record; give one for each
-  payments: cli.File?,     // who has paid and who hasn't, in every round so far
+  payments: cli.File?,     // every round so far of payments, refunds, strikes and stock changes
   sent: cli.File?,         // the JSON results that you last acted on; refuse to go back on them
   print: Output = :table,  // the results, the record that later draws take as --past, or the stock
 }
