@@ -637,6 +637,14 @@ pub proof fn accepted_results_stay_accepted(before: Draw, after: Draw, sent: [En
   }
 
   if before.results() returns earlier and after.results() returns later {
+    prove every at, was in earlier {
+      if was.status is :at_household_limit {
+        before.line.places[at].status is :waiting
+          and lineup.offers_to(after.line.places, after.line.places[at].household)
+            == after.line.limit
+      }
+    }
+
     prove reruns.follows(earlier, later)
     prove if reruns.follows(sent, earlier) { reruns.follows(sent, later) }
   }

@@ -81,8 +81,6 @@ fn Inventory.check_changes(self, changes: [StockChange], freed: Map<Variant, Siz
 
   var seen = Set<Variant>()
   for done, line in changes {
-    invariant changes[..done].all_distinct(each => (each.size, each.color))
-    invariant every each in changes[..done] { @allows(each, freed) }
     invariant every item: Variant {
       seen.has(item) == changes[..done].any(each => each.variant() == item)
     }

@@ -104,11 +104,6 @@ pub fn stock_by_variant(stock: [Stock]) -> Map<Variant, Size> {
     }
 
     invariant quantities.keys() == stock[..at].map(each => each.variant())
-    invariant stock[..at].all_distinct(each => (each.size, each.color))
-    invariant every variant: Variant {
-      quantities.has(variant)
-        == stock[..at].any(each => each.size == variant.size and each.color == variant.color)
-    }
 
     if quantities.has(line.variant()) { fail Problem.repeated_variant(line.variant()) }
     quantities[line.variant()] = line.quantity

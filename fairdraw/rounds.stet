@@ -251,9 +251,7 @@ fn Plan.strike_household(edit self, named: Size, places: [Place]) {
     first -= 1
   }
 
-  prove every at in 0..first { households_in(places)[at] != households_in(places)[first] }
   for at in first..places.size {
-    invariant lineup.can_settle(places, @statuses)
     invariant every each, place in places {
       @status_at(each, places)
         == struck_if((old self).status_at(each, places), each < at and place.household == household)
