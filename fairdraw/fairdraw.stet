@@ -43,7 +43,7 @@ pub type Draw {
   items: Inventory,
   line: Lineup,
   positions: Map<Text, Size>,
-  struck: Set<Text> = Set(),
+  struck: Set<Text> = Set(),  // These households have been struck out.
 }
   // No variant has more offers open or paid than its stock, and the rest of that is free.
   claim every variant: Variant {
@@ -63,8 +63,8 @@ pub type Draw {
   claim is_indexed(@line.places, @positions)
   // A strike relies on this to find all of a household.
   claim stay_together(households_in(@line.places))
-  // A household that's struck out has no open offer and nobody waiting, and no other has lost
-  // either.
+  // A household that's struck out has no open offer and nobody waiting. No other has an entry
+  // that's withdrawn or struck out.
   claim every place in @line.places {
     if @struck.has(place.household) {
       place.status is not :offered(_) | :waiting | :at_household_limit
@@ -428,7 +428,7 @@ pub fn Draw.apply(edit self, round: Round) fails Refusal {
   @line.hand_out(edit @items.free, freed.keys() + round.stock.map(line => line.variant()))
 }
 
-// Each change is to something else that the release stocked, and leaves enough for these places.
+// Each change is to a different variant that the release stocked, and leaves enough for its offers.
 spec fn can_change(changes: [StockChange], items: Inventory, places: [Place]) -> Bool {
   changes.all_distinct(line => (line.size, line.color)) and every line in changes {
     variant = Variant { size: line.size, color: line.color }

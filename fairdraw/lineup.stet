@@ -364,6 +364,7 @@ pub spec fn can_settle(places: [Place], statuses: Map<Size, Status>) -> Bool {
   }
 }
 
+// The places as they would be with these statuses.
 pub spec fn settled(places: [Place], statuses: Map<Size, Status>) -> [Place] {
   opaque
 
