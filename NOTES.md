@@ -1,7 +1,7 @@
 # Notes
 
 ## Open questions
-None.
+- Should a late payment be honored when its item has gone to someone else, or been written off? The ticket doesn't say, and honoring it would break rule 1. So it's refused unless one of that size and color is free. The shop can free or add one in the same round.
 
 ## Rules that always hold
 1. The shop never has more offers open or paid for a size and color than it has in stock, as the rounds have changed it.
@@ -9,13 +9,15 @@ None.
 3. Nobody is offered a size and color that they didn't choose.
 4. Extra entries never increase a household's weight in the release that they enter.
 5. The same seed gives the same winners, however the entries are ordered.
-6. Nobody is skipped: each free item goes to the first in the drawn order who can take it, and none stays free while there is one.
+6. Nobody is skipped: once a round's late payments have theirs, each free item goes to the first in the drawn order who can take it, and none stays free while there is one.
 7. Every entry gets exactly one result.
 8. A run that accepts the sent results never takes back or changes an offer or a payment that they show, except by a refund or a strike in its payments.
 9. Results that were printed for the same release and past are always accepted, however many rounds have been added to the payments since, and however the entries are ordered.
 10. A household that's been struck out never gets another offer in that release, and never earns a loss from it.
 11. No offer is withdrawn unless its household was struck out, and no payment is undone unless it was refunded.
 12. A round that's refused leaves the draw as it was.
+13. A late payment is for just what the entry was offered, and doesn't use up the household limit a second time.
+14. An entry that didn't pay stays that way unless a round lists it as late.
 
 ## Other rules
 - Two spellings of an address may differ only in case, spacing, punctuation and Unicode form. Look-alike letters and digits from different scripts don't match.
@@ -29,12 +31,13 @@ None.
 - A household's entries are served one after another, in an order drawn from the seed. So with a limit of 2, it may take two items before the next household has a turn.
 - An entry gets at most one offer, ever, whatever the household limit. It isn't moved up if a better choice is freed later.
 - An item that nobody can take stays unsold.
-- Only an open offer can be paid or passed on, so a late or repeated payment is refused. An id that's repeated in one list of unpaid offers counts once.
+- Only an open offer can be paid or passed on, so `paid` refuses a late or repeated payment. An id that's repeated in one list of unpaid offers counts once.
 - An entry may pay and be refunded in one round. Refunding it again in a later round is refused.
+- Late payments take the free items in the order that they're listed. If there are too few, the round is refused, and the message names the first id that's left without one.
 - A stock that has fallen to 0 can be raised again. A change of 0 is accepted, and counts as naming that stock. A change is refused if it takes a stock above 2^56, the most that a release can list.
 - `--print stock` has a row for a stock line of 0 too, with those who chose it and are waiting.
 - A past release is one loss for a household that had an eligible entry and no offer, and wasn't struck out. Sitting one out neither adds a loss nor clears one.
 - The draw is refused if an entry's id, a stock line's variant or a past release's number is repeated, or if a past release's number isn't below this one's. A blank seed and a limit of 0 are refused too, and the command refuses a JSON field that it doesn't know, or a repeat of any option but `--past`.
 - Sent results are read and checked last, so a mistake in another file, or a payment that can't be applied, is what's reported.
-- Only the results are compared with those sent. A change that leaves them standing is accepted, such as more stock that goes to someone who was waiting, or a corrected address. So `--sent` doesn't notice a write-off that's dropped from the payments, if the item stays free or goes to someone who was waiting.
+- Only the results are compared with those sent. A change that leaves them standing is accepted, such as more stock that goes to someone who was waiting, or a corrected address. So `--sent` doesn't notice a write-off that's dropped from the payments, if the item stays free or goes to someone who was waiting. Nor does it notice an id that's moved from `unpaid` to `paid`, if nobody else was offered its item.
 - A `--sent` file that holds `[]` is the results of a release with no entries. It doesn't mean that nothing has been sent yet.
