@@ -569,7 +569,8 @@ spec fn keeps_offer(was: Status, now: Status) -> Bool {
         | :withdrawn(item)
       and item == variant
     :paid(variant) => now == was or now == :refunded(variant)
-    :unpaid(_) | :refunded(_) | :withdrawn(_) | :struck_out => now == was
+    :unpaid(variant) => now == was or now == :paid(variant) or now == :refunded(variant)
+    :refunded(_) | :withdrawn(_) | :struck_out => now == was
     :waiting | :at_household_limit | :ineligible(_) => true
   }
 }

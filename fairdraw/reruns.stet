@@ -40,8 +40,11 @@ spec fn follows_at(sent: [EntryResult], now: [EntryResult], at: Int) -> Bool {
     and (if was.status is :paid(variant) {
       row.status is :paid(item) | :refunded(item) and item == variant
     })
+    and (if was.status is :unpaid(variant) {
+      row.status is :unpaid(item) | :paid(item) | :refunded(item) and item == variant
+    })
     and (if was.status is :at_household_limit { row.status is :at_household_limit | :struck_out })
-    and (if was.status is not :waiting | :offered(_) | :paid(_) | :at_household_limit {
+    and (if was.status is not :waiting | :offered(_) | :paid(_) | :unpaid(_) | :at_household_limit {
       row.status == was.status
     })
     and not (was.status is :waiting and row.status is :ineligible(_))
@@ -77,8 +80,9 @@ fn can_follow(was: EntryResult, now: EntryResult) -> Bool {
     :waiting => now.status is not :ineligible(_)
     :offered(variant) => now.status.offer() == variant
     :paid(variant) => now.status == was.status or now.status == :refunded(variant)
+    :unpaid(variant) =>
+      now.status is :unpaid(item) | :paid(item) | :refunded(item) and item == variant
     :at_household_limit => now.status is :at_household_limit | :struck_out
-    :unpaid(_) | :refunded(_) | :withdrawn(_) | :struck_out | :ineligible(_) =>
-      now.status == was.status
+    :refunded(_) | :withdrawn(_) | :struck_out | :ineligible(_) => now.status == was.status
   }
 }

@@ -20,7 +20,7 @@ test "what each result may become" {
     (:at_household_limit, "-y-----y--"),
     (:offered(moss), "--yyyyy---"),
     (:paid(moss), "---y-y----"),
-    (:unpaid(moss), "----y-----"),
+    (:unpaid(moss), "---yyy----"),
     (:refunded(moss), "-----y----"),
     (:withdrawn(moss), "------y---"),
     (:struck_out, "-------y--"),

@@ -212,13 +212,13 @@ test "a rerun that forgets the payments is refused" with scenarios {
   })
 }
 
-test "a rerun that has an unpaid offer paid is refused" with scenarios {
+test "a rerun that has an unpaid offer paid is refused if its item had passed on" with scenarios {
   with_sent_results(() => {
     write_file("rounds", `[{"paid": ["ann", "bo2", "cy"]}]`)
     expect run_command("release --past past --payments rounds --sent last") == conflict_at(
-      "last at place 2, bo2",
-      sent: "bo2 (household bo, weight 1, didn't pay for M moss)",
-      now: "bo2 (household bo, weight 1, paid for M moss)",
+      "last at place 6, dee",
+      sent: "dee (household dee, weight 2, offered M moss)",
+      now: "dee (household dee, weight 2, waiting)",
     )
   })
 }

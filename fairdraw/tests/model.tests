@@ -210,6 +210,7 @@ fn breaks_word(was: EntryResult, now: EntryResult) -> Bool {
     :waiting => return now.status is :ineligible(_)
     :offered(item) => [:paid(item), :unpaid(item), :refunded(item), :withdrawn(item)]
     :paid(item) => [:refunded(item)]
+    :unpaid(item) => [:paid(item), :refunded(item)]
     :at_household_limit => [:struck_out]
     else => []
   }
