@@ -421,11 +421,13 @@ pub fn Draw.apply(edit self, round: Round) fails Refusal {
 
   plan = Plan(round, @line.places, @positions, @struck)
   prove lineup.settled(@line.places, plan.statuses) == told
-  freed = plan.freed()
-  @items.update(freed, round.stock)  // It's the last step that can fail, so it's the first to edit.
+  recount = @items.recount(plan.freed(), round.stock)
+
+  // Nothing has changed so far, and nothing can fail from here on.
+  @items.update(recount, round.stock)
   @line.settle(plan.statuses)
   @struck.add_all(plan.struck)
-  @line.hand_out(edit @items.free, freed.keys() + round.stock.map(line => line.variant()))
+  @line.hand_out(edit @items.free, recount.keys())
 }
 
 // Each change is to a different variant that the release stocked, and leaves enough for its offers.

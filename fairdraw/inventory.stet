@@ -26,51 +26,82 @@ spec fn Inventory.allows(self, line: StockChange, freed: Map<Variant, Size>) -> 
     and quantity_of(@stock, variant) + line.change <= max_quantity
 }
 
-// Takes back the items that a round frees, and then makes its changes to the stock.
-pub fn Inventory.update(edit self, freed: Map<Variant, Size>, changes: [StockChange]) {
-  proved require @stock.keys() == @listed.keys()
+// How many would be free after a round. Like a plan, it's worked out beside the draw, and has only
+// the variants that the round touches.
+pub type Recount = Map<Variant, Size>
+
+pub fn Inventory.free_after(self, recount: Recount, variant: Variant) -> Size {
+  recount.get(variant) else quantity_of(@free, variant)
+}
+
+// Counts in the items that a round frees, and then its changes to the stock.
+pub fn Inventory.recount(self, freed: Map<Variant, Size>, changes: [StockChange]) -> Recount {
   proved require every variant: Variant {
     quantity_of(@free, variant) + quantity_of(freed, variant) <= quantity_of(@stock, variant)
   }
 
   claim succeeds
     == (changes.all_distinct(line => (line.size, line.color))
-      and every line in changes { (old self).allows(line, freed) })
-  claim if fails { identical(self, old self) }
-  claim identical(@listed, old @listed) and @stock.keys() == @listed.keys()
+      and every line in changes { @allows(line, freed) })
   claim if succeeds {
     every variant: Variant {
-      quantity_of(@stock, variant) == quantity_of(old @stock, variant) + change_to(changes, variant)
-        and quantity_of(@free, variant)
-          == quantity_of(old @free, variant)
-            + quantity_of(freed, variant)
-            + change_to(changes, variant)
+      @free_after(result, variant)
+        == quantity_of(@free, variant) + quantity_of(freed, variant) + change_to(changes, variant)
     }
   }
+
+  claim if succeeds and freed.is_empty() and changes.is_empty() { result.is_empty() }
 
   @check_changes(changes, freed)
+  var recount = Recount()
   for variant, count in freed {
     invariant every each: Variant {
-      quantity_of(@free, each)
-        == quantity_of(old @free, each) + if _rest.has(each) { 0 } else { quantity_of(freed, each) }
+      @free_after(recount, each)
+        == quantity_of(@free, each) + if _rest.has(each) { 0 } else { quantity_of(freed, each) }
     }
 
-    add_to(edit @free, variant, count)
+    recount[variant] = quantity_of(@free, variant) + count
   }
+
+  for done, line in changes {
+    invariant every each: Variant {
+      @free_after(recount, each)
+        == quantity_of(@free, each) + quantity_of(freed, each) + change_to(changes[..done], each)
+    }
+
+    variant = line.variant()
+    prove change_to(changes[..done], variant) == 0
+    recount[variant] = @free_after(recount, variant) + line.change
+  }
+
+  recount
+}
+
+// Makes the changes that `recount` accepted.
+pub fn Inventory.update(edit self, recount: Recount, changes: [StockChange]) {
+  proved require @stock.keys() == @listed.keys()
+  proved require changes.all_distinct(line => (line.size, line.color))
+  proved require every line in changes {
+    quantity_of(@listed, line.variant()) > 0
+      and 0 <= quantity_of(@stock, line.variant()) + line.change <= max_quantity
+  }
+
+  claim identical(@listed, old @listed) and @stock.keys() == @listed.keys()
+  claim every variant: Variant {
+    quantity_of(@stock, variant) == quantity_of(old @stock, variant) + change_to(changes, variant)
+      and quantity_of(@free, variant) == (old self).free_after(recount, variant)
+  }
+
+  for variant, count in recount { @free[variant] = count }
 
   for done, line in changes {
     invariant @stock.keys() == @listed.keys()
     invariant every each: Variant {
       quantity_of(@stock, each) == quantity_of(old @stock, each) + change_to(changes[..done], each)
-        and quantity_of(@free, each)
-          == quantity_of(old @free, each)
-            + quantity_of(freed, each)
-            + change_to(changes[..done], each)
     }
 
     prove change_to(changes[..done], line.variant()) == 0
     add_to(edit @stock, line.variant(), line.change)
-    add_to(edit @free, line.variant(), line.change)
   }
 }
 
