@@ -419,9 +419,10 @@ pub fn Draw.apply(edit self, round: Round) fails Refusal {
   // Payments alone bring no new offer.
   claim if succeeds and round == (Round { paid: round.paid }) { @line.places == told }
 
-  plan = Plan(round, @line.places, @positions, @struck)
+  var plan = Plan(round, @line.places, @positions, @struck)
   prove lineup.settled(@line.places, plan.statuses) == told
-  recount = @items.recount(plan.freed(), round.stock)
+  var recount = @items.recount(plan.freed(), round.stock)
+  plan.pay_late(round.late, @line.places, @positions, @struck, @items, edit recount)
 
   // Nothing has changed so far, and nothing can fail from here on.
   @items.update(recount, round.stock)

@@ -226,6 +226,56 @@ test "a round that's refused at its last change applies none of its five lists" 
   expect draw == before
 }
 
+test "a late payment needs a free item, which its own round may free or add" {
+  var (draw, ids) = four_in_line()
+  draw.pass_on([ids[0]])
+  late = Round { late: [ids[0]] }
+  expect draw.apply(late) fails :none_free(_, _)
+
+  draw.apply(
+    each(
+      Round { ..late, unpaid: [ids[2]] },
+      Round { ..late, paid: [ids[2]], refunded: [ids[2]] },
+      Round { ..late, struck: [ids[2]] },
+      Round { ..late, stock: [change_of("M", 1)] },
+    )
+  )
+
+  expect draw.statuses()[0] == :paid(red("M")) and draw.statuses()[3] == :waiting
+}
+
+test "a late payment is for what was offered, though a better choice is free" {
+  var (draw, ids) = four_in_line()
+  draw.apply(Round { unpaid: [ids[0], ids[1]], late: [ids[1]] })
+  expect draw.statuses() == [:unpaid(red("M")), :paid(red("L")), :offered(red("M")), :waiting]
+}
+
+test "a late payment doesn't use up the household limit again" {
+  entries = ["a", "b", "c"].map(id => Entry { ..entry_of(id, "M"), address: "one St" })
+  var draw = Draw(Release { ..release_of([("M", 1)], entries), household_limit: 2 }, [])
+  winner = draw.results()[0].id
+  draw.apply(Round { unpaid: [winner], stock: [change_of("M", 2)], late: [winner] })
+  expect draw.statuses() == [:paid(red("M")), :offered(red("M")), :at_household_limit]
+}
+
+test "a round that's refused at its last late payment applies none of its six lists" {
+  entries = ["a", "b", "c", "d", "e"].map(id => entry_of(id, "M"))
+  var draw = Draw(release_of([("M", 4)], entries), [])
+  before = draw
+  ids = draw.results().map(row => row.id)
+  round = Round {
+    paid: [ids[0]],
+    unpaid: [ids[1], ids[2]],
+    refunded: [ids[0]],
+    struck: [ids[3]],
+    stock: [change_of("M", -3)],
+    late: [ids[1], ids[2]],
+  }
+
+  expect draw.apply(round) fails :none_free(_, _)
+  expect draw == before
+}
+
 test "the counts keep the release's order, and count a waiting entry once for each choice" {
   entries = ["a", "b", "c"].map(id => entry_of(id, "M XXL S M"))
   var draw = Draw(release_of([("S", 0), ("L", 1), ("M", 2)], entries), [])

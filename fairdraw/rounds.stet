@@ -1,5 +1,6 @@
 // The news that a shop gives a draw once offers are out, and what it means for each entry.
 import json { Json }
+import ./inventory { Inventory, Recount }
 import ./lineup { Place, Status, households_in, is_indexed, stay_together }
 import ./releases { Variant, quantity_of }
 
@@ -10,6 +11,7 @@ pub data Round is Json {
   refunded: List<Text> = [],  // They had paid, in this round or an earlier one.
   struck: List<Text> = [],    // Each one's whole household is struck out.
   stock: List<StockChange> = [],
+  late: List<Text> = [],  // They were listed as unpaid, and have paid after all.
 }
 
 // `change` is added to the stock, so a negative one writes items off.
@@ -26,6 +28,9 @@ pub type Refusal =
   | repeated_change(Variant)
   | too_few_free(variant: Variant, free: Int)
   | too_much_stock(Variant)
+  | not_unpaid(Text)
+  | household_struck(Text)
+  | none_free(id: Text, variant: Variant)
 
 Refusal is Shown {
   fn text(self) -> Text {
@@ -38,6 +43,9 @@ Refusal is Shown {
       :too_few_free(variant, free) =>
         "that would leave fewer {variant} than are open or paid: {free} could be written off"
       :too_much_stock(variant) => "that would be more {variant} than a release can stock"
+      :not_unpaid(id) => "entry {id} can't pay late: its result isn't \"didn't pay\""
+      :household_struck(id) => "entry {id} can't pay late: its household was struck out"
+      :none_free(id, variant) => "entry {id} can't pay late: no {variant} is free"
     }
   }
 }
@@ -271,6 +279,32 @@ spec fn struck_if(status: Status, is_struck: Bool) -> Status {
     :offered(item) if is_struck => :withdrawn(item)
     :waiting if is_struck => :struck_out
     else => status
+  }
+}
+
+// Each late payment needs a free item, since the one that it was offered may have passed on or been
+// written off. So this step comes once the stock has been recounted.
+pub fn Plan.pay_late(
+  edit self,
+  ids: [Text],
+  places: [Place],
+  positions: Map<Text, Size>,
+  struck_before: Set<Text>,
+  items: Inventory,
+  edit recount: Recount,
+) {
+  var seen = Set<Size>()
+  for id in ids {
+    at = position_of(id, positions)
+    if not seen.add(at) { continue }
+    :unpaid(variant) = @status_at(at, places) else fail Refusal.not_unpaid(id)
+    household = places[at].household
+    if struck_before.has(household) or @struck.has(household) { fail Refusal.household_struck(id) }
+
+    free = items.free_after(recount, variant)
+    if free == 0 { fail Refusal.none_free(id, variant) }
+    recount[variant] = free - 1
+    @statuses[at] = :paid(variant)
   }
 }
 

@@ -519,3 +519,120 @@ test "a change has to be given, and to be a whole number" with scenarios {
     expect run.exit_code == 2 and run.stdout == "" and run.stderr.contains("stock[0].change")
   })
 }
+
+const two_lapses = `{"unpaid": ["bo2"]}, {"unpaid": ["ann"]}`
+const ann_is_late = `{"late": ["ann"]}`
+
+test "a late payment is shown and counted as paid, and changes nothing else" with scenarios {
+  rounds = [two_lapses, ann_is_late]
+  with_example(() => {
+    expect results_after(rounds, "ann") == ["paid for L rust"]
+    expect run_rounds(rounds).stdout
+      == run_rounds([two_lapses]).stdout.replace("didn't pay for L rust", "paid for L rust")
+    expect stock_after(rounds) == ["M moss 2 0 2 0 1", "L rust 1 1 0 0 0"]
+    expect run_rounds(rounds, "--print record") == run_rounds([two_lapses], "--print record")
+  })
+}
+
+// Adds the results after `two_lapses`, as "lapsed".
+fn with_lapsed_results(scene: fn()) {
+  with_sent_results(() => {
+    write_file("lapsed", run_rounds([two_lapses], "--print json").stdout)
+    scene()
+  })
+}
+
+test "a late payment follows from earlier results, and a rerun can't forget it" with scenarios {
+  rounds = [two_lapses, ann_is_late]
+  with_lapsed_results(() => {
+    for options in ["--sent first", "--sent lapsed"] {
+      expect run_rounds(rounds, options) == CommandResult { stdout: run_rounds(rounds).stdout }
+    }
+
+    write_file("sent", run_rounds(rounds, "--print json").stdout)
+    expect run_rounds([two_lapses], "--sent sent") == conflict_at(
+      "sent at place 5, ann",
+      sent: "ann (household ann, weight 2, paid for L rust)",
+      now: "ann (household ann, weight 2, didn't pay for L rust)",
+    )
+  })
+}
+
+test "a late payment can be refunded, and stands after a strike" with scenarios {
+  refunded = [two_lapses, ann_is_late, `{"refunded": ["ann"]}`]
+  struck = [two_lapses, ann_is_late, `{"struck": ["ann"]}`]
+  with_lapsed_results(() => {
+    expect results_after(refunded, "ann") == ["refunded for L rust"]
+    expect stock_after(refunded)[1] == "L rust 1 0 0 1 0"
+    expect run_rounds(refunded, "--sent lapsed").exit_code == 0
+    expect results_after(struck, "ann") == ["paid for L rust"]
+  })
+}
+
+test "a payment that's late in the round of its lapse keeps its item, and counts once"
+    with scenarios {
+  with_example(() => {
+    first = run_command("release --past past").stdout
+    row = "bo2    bo              1"
+    expect first.contains("{row}  offered M moss")
+    expect run_rounds([`{"unpaid": ["bo2"], "late": ["bo2", "bo2"]}`])
+      == CommandResult { stdout: first.replace("{row}  offered", "{row}  paid for") }
+  })
+}
+
+test "a rerun can't open an unpaid offer again" with scenarios {
+  with_lapsed_results(() => {
+    expect run_rounds([`{"unpaid": ["bo2"]}`], "--sent lapsed") == conflict_at(
+      "lapsed at place 5, ann",
+      sent: "ann (household ann, weight 2, didn't pay for L rust)",
+      now: "ann (household ann, weight 2, offered L rust)",
+    )
+  })
+}
+
+test "only an entry that didn't pay can pay late" with scenarios {
+  not_unpaid = `can't pay late: its result isn't "didn't pay"`
+  mistakes: List<(Text, Text)> = [
+    (`{"late": ["cy"]}`, "entry cy {not_unpaid}"),
+    (`{"late": ["eli"]}`, "entry eli {not_unpaid}"),
+    (`{"late": ["zed"]}`, "no entry has the id zed"),
+    (`{"paid": ["cy"], "late": ["cy"]}`, "entry cy {not_unpaid}"),
+  ]
+
+  with_example(() => {
+    for (round, message) in mistakes {
+      expect run_rounds([round]) == refusal("payments, round 1: {message}")
+    }
+  })
+}
+
+test "a late payment that can't be applied is refused, with its round, its id and why"
+    with scenarios {
+  struck = "can't pay late: its household was struck out"
+  mistakes: List<(Text, Text)> = [
+    (`{"paid": ["ann"]}`, "round 3: entry ann has no open offer"),
+    (`{"struck": ["ann"], "late": ["ann"]}`, "round 3: entry ann {struck}"),
+    (`{"struck": ["ann"]}, {"late": ["ann"]}`, "round 4: entry ann {struck}"),
+    (`{"struck": ["bo3", "dee"], "late": ["bo2"]}`, "round 3: entry bo2 {struck}"),
+    (
+      `{"late": ["ann"]}, {"late": ["ann"]}`,
+      `round 4: entry ann can't pay late: its result isn't "didn't pay"`,
+    ),
+    (`{"late": ["ann"], "refunded": ["ann"]}`, "round 3: entry ann has no payment to refund"),
+    (`{"late": ["bo2"]}`, "round 3: entry bo2 can't pay late: no M moss is free"),
+    (
+      `{"unpaid": ["dee"], "late": ["dee", "bo2"]}`,
+      "round 3: entry bo2 can't pay late: no M moss is free",
+    ),
+    (
+      `{"late": ["ann"], "stock": [{"size": "L", "color": "rust", "change": -1}]}`,
+      "round 3: entry ann can't pay late: no L rust is free",
+    ),
+  ]
+
+  with_example(() => {
+    for (rounds, message) in mistakes {
+      expect run_rounds([two_lapses, rounds]) == refusal("payments, {message}")
+    }
+  })
+}
