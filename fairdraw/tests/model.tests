@@ -305,6 +305,7 @@ test "adding entries to a release raises nobody's weight" (world: u32) {
 fn apply_round(
   edit rows: List<EntryResult>,
   edit release: Release,
+  edit struck: List<Text>,
   listed: Release,
   round: Round,
 ) -> Bool {
@@ -328,6 +329,7 @@ fn apply_round(
 
   for id in round.struck {
     household = rows.first_where(each => each.id == id)?.household else return false
+    struck.push(household)
     for edit row in rows {
       if row.household != household { continue }
       if copy row.status is :offered(variant) { row.status = :withdrawn(variant) }
@@ -346,6 +348,14 @@ fn apply_round(
     }
   }
 
+  for id in Set.of(round.late) {
+    edit row = rows.first_where(each => each.id == id) else return false
+    :unpaid(variant) = copy row.status else return false
+    if struck.has(row.household) { return false }
+    row.status = :paid(variant)
+  }
+
+  if model_counts(release, rows).any(line => line.free < 0) { return false }
   make_offers(edit rows, release)
   true
 }
@@ -361,6 +371,9 @@ fn any_round(rows: [EntryResult], edit rng: random.Rng) -> Round {
     has_paid = row.status is :paid(_) or round.paid.has(row.id)
     if has_paid and rng.below(3) == 0 { round.refunded.push(row.id) }
     if rng.below(30) == 0 { round.struck.push(row.id) }
+
+    has_lapsed = row.status is :unpaid(_) or round.unpaid.has(row.id)
+    if has_lapsed and rng.below(4) == 0 { round.late.push(row.id) }
   }
 
   while rng.below(3) == 0 {
@@ -372,6 +385,7 @@ fn any_round(rows: [EntryResult], edit rng: random.Rng) -> Round {
   muddle(edit round.unpaid, edit rng)
   muddle(edit round.refunded, edit rng)
   muddle(edit round.struck, edit rng)
+  muddle(edit round.late, edit rng)
   round
 }
 
@@ -406,12 +420,13 @@ test "whole rounds are applied or refused as the model says" (world: u32) {
   var draw = Draw(listed, past), rows = model_order(listed, past), release = listed
   make_offers(edit rows, release)
   var sent: List<List<EntryResult>> = [rows]
-  for _ in 0..12 {
+  var struck = List<Text>()
+  for _ in 0..16 {
     round = any_round(rows, edit rng)
-    var next_rows = rows, next_release = release
-    if apply_round(edit next_rows, edit next_release, listed, round) {
+    var next_rows = rows, next_release = release, next_struck = struck
+    if apply_round(edit next_rows, edit next_release, edit next_struck, listed, round) {
       draw.apply(round)
-      (rows, release) = (next_rows, next_release)
+      (rows, release, struck) = (next_rows, next_release, next_struck)
     } else {
       expect draw.apply(round) fails _
     }
