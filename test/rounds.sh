@@ -7,9 +7,9 @@ TIMEFORMAT='%U %S'
 failed=0
 
 # Draws 100,000 entries, and then has each winner fail to pay in a round of their own. In another
-# run, each entry has a round that strikes it out, and refunds and writes off any first offer. It
-# takes a name, the number of sizes, the stock of each, and awk expressions for entry i's home and
-# size.
+# run, each entry has a round that strikes it out, and refunds and writes off any first offer. In a
+# third, each winner fails to pay, and in the next round pays late for an item that's added. It takes
+# a name, the number of sizes, the stock of each, and awk expressions for entry i's home and size.
 check() {
   awk -v sizes="$2" -v quantity="$3" 'BEGIN {
     printf "{\"number\": 1, \"seed\": \"rounds\", \"stock\": ["
@@ -36,14 +36,24 @@ check() {
     }
     { print "}" }
     END { print "]" }' results > strikes.json
+  awk 'BEGIN { print "[" }
+    $5 == "offered" {
+      printf "%s{\"unpaid\": [\"%s\"]}, {\"late\": [\"%s\"], ", n++ ? "," : "", $2, $2
+      printf "\"stock\": [{\"size\": \"%s\", \"color\": \"red\", \"change\": 1}]}\n", $6
+    }
+    END { print "]" }' results > late.json
   { time "$PROGRAM" release.json --payments payments.json > results; } 2>> times
   { time "$PROGRAM" release.json --payments strikes.json --print stock > stock; } 2>> times
+  { time "$PROGRAM" release.json --payments late.json > late; } 2>> times
 
   [ "$(grep -c "didn't pay" results)" -eq $(($2 * $3)) ] || { echo "$1: wrong offers"; failed=1; }
   [ "$(grep -cE 'red( +0){5}$' stock)" -eq "$2" ] || { echo "$1: wrong stock"; failed=1; }
+  [ "$(grep -c "paid for" late)" -eq $(($2 * $3)) ] || { echo "$1: wrong payments"; failed=1; }
   awk -v name="$1" '{ cpu[NR] = $1 + $2 } END {
-    if (cpu[2] <= 4 * cpu[1] + 1 && cpu[3] <= 4 * cpu[1] + 1) exit
-    print name ": " cpu[1] " s to draw, " cpu[2] " s with payments and " cpu[3] " s with strikes"
+    limit = 4 * cpu[1] + 1
+    if (cpu[2] <= limit && cpu[3] <= limit && cpu[4] <= limit) exit
+    print name ": " cpu[1] " s to draw, " cpu[2] " s with payments, " cpu[3] " s with strikes " \
+      "and " cpu[4] " s with late payments"
     exit 1
   }' times || failed=1
 }
