@@ -99,6 +99,7 @@ spec fn can_become(was: Status, now: Status) -> Bool {
     :waiting => now is :waiting | :offered(_) | :struck_out
     :offered(variant) => now.offer() == variant
     :paid(variant) => now == was or now == :refunded(variant)
+    :unpaid(variant) => now == was or now == :paid(variant) or now == :refunded(variant)
     else => now == was
   }
 }
@@ -364,16 +365,20 @@ fn positions_by_id(places: [Place]) -> Map<Text, Size> {
 // Applies a round's news, and then offers all the free items down the drawn order together.
 pub fn Draw.apply(edit self, round: Round) fails Refusal {
   spec told = rounds.after_news(round, old @line.places)
+  spec honored = rounds.after_late(round.late, told)
 
   claim never panics
   claim terminates
   claim succeeds
-    == (rounds.has_sound_ids(round, old @line.places) and can_change(round.stock, old @items, told))
+    == (rounds.has_sound_ids(round, old @line.places)
+      and can_change(round.stock, old @items, told)
+      and (every id in round.late { rounds.can_pay_late(id, round, told, old @struck) })
+      and has_enough(round.stock, old @items, honored))
   claim if fails { identical(self, old self) }
 
   // Apart from the news, the only change is that some who were waiting get offers.
   claim if succeeds {
-    every at, was in told {
+    every at, was in honored {
       @line.places[at] == was or (was.status is :waiting and @line.places[at].status is :offered(_))
     }
   }
@@ -404,6 +409,14 @@ pub fn Draw.apply(edit self, round: Round) fails Refusal {
     }
   }
 
+  // An entry that didn't pay stays that way, unless it's listed as late and pays for the same item.
+  claim every at, was in old @line.places {
+    if was.status is :unpaid(item) {
+      @line.places[at].status
+        == if succeeds and round.late.has(was.entry.id) { Status.paid(item) } else { was.status }
+    }
+  }
+
   claim lineup.skips_nobody(old @line, @line)
 
   // Each new offer is the entry's best choice that was left.
@@ -422,7 +435,7 @@ pub fn Draw.apply(edit self, round: Round) fails Refusal {
   var plan = Plan(round, @line.places, @positions, @struck)
   prove lineup.settled(@line.places, plan.statuses) == told
   var recount = @items.recount(plan.freed(), round.stock)
-  plan.pay_late(round.late, @line.places, @positions, @struck, @items, edit recount)
+  plan.pay_late(round, @line.places, @positions, @struck, @items, edit recount)
 
   // Nothing has changed so far, and nothing can fail from here on.
   @items.update(recount, round.stock)
@@ -437,6 +450,13 @@ spec fn can_change(changes: [StockChange], items: Inventory, places: [Place]) ->
     variant = Variant { size: line.size, color: line.color }
     quantity_of(items.listed, variant) > 0
       and held(places, variant) <= quantity_of(items.stock, variant) + line.change <= 1 << 56
+  }
+}
+
+spec fn has_enough(changes: [StockChange], items: Inventory, places: [Place]) -> Bool {
+  every variant: Variant {
+    held(places, variant)
+      <= quantity_of(items.stock, variant) + inventory.change_to(changes, variant)
   }
 }
 
@@ -621,6 +641,21 @@ pub proof fn entry_order_is_ignored(release: Release, shuffled: List<Entry>, pas
       and releases.sorted_by_id(shuffled) returns other {
     permutation_sorted(one, other, (a, b) => a.id < b.id)
   }
+}
+
+// A household uses more of its limit only when an entry that was waiting gets an offer, so never by
+// a late payment.
+pub proof fn only_new_offers_use_up_the_limit(before: Draw, after: Draw, household: Text) {
+  // Draw claims this of every method.
+  require keeps_promises(before.line, after.line)
+  require every at, was in before.line.places {
+    if was.household == household and was.status is :waiting {
+      not after.line.places[at].status.had_offer()
+    }
+  }
+
+  claim lineup.offers_to(after.line.places, household)
+    == lineup.offers_to(before.line.places, household)
 }
 
 // With `entry_order_is_ignored`, the next two say that a rerun accepts the results that it had

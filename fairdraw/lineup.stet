@@ -351,7 +351,7 @@ fn Lineup.first_taker(edit self, variant: Variant) -> Size? {
   none
 }
 
-// Each of these statuses is one that a round's news could give the place at its position.
+// Each of these statuses is one that a round could give its place, before any late payments.
 pub spec fn can_settle(places: [Place], statuses: Map<Size, Status>) -> Bool {
   every at, now in statuses {
     at < places.size and match places[at].status {
@@ -406,10 +406,17 @@ pub spec fn settled(places: [Place], statuses: Map<Size, Status>) -> [Place] {
   so_far
 }
 
+// None of these statuses makes, changes or forgets an offer, or puts an entry back in the line.
+pub spec fn keeps_offers(places: [Place], statuses: Map<Size, Status>) -> Bool {
+  every at, now in statuses {
+    at < places.size and now.offer() == places[at].status.offer() and now is not :waiting
+  }
+}
+
 // Gives the places at these positions their new statuses. An offer that has ended still counts
 // against its household.
 pub fn Lineup.settle(edit self, statuses: Map<Size, Status>) {
-  proved require can_settle(@places, statuses)
+  proved require keeps_offers(@places, statuses)
   claim @limit == old @limit and @places == settled(old @places, statuses)
   claim every household: Text {
     offers_to(@places, household) == offers_to(old @places, household)

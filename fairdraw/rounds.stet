@@ -1,7 +1,7 @@
 // The news that a shop gives a draw once offers are out, and what it means for each entry.
 import json { Json }
 import ./inventory { Inventory, Recount }
-import ./lineup { Place, Status, households_in, is_indexed, stay_together }
+import ./lineup { Place, Status, held, households_in, is_indexed, stay_together }
 import ./releases { Variant, quantity_of }
 
 // Its lists are applied in this order, and only then are the free items offered.
@@ -59,7 +59,7 @@ pub spec fn names(ids: [Text], household: Text, places: [Place]) -> Bool {
   any place in places { place.household == household and ids.has(place.entry.id) }
 }
 
-// Every id in the round may be in the list that it's in.
+// Every id in the round's first four lists may be in the list that it's in.
 pub spec fn has_sound_ids(round: Round, places: [Place]) -> Bool {
   can_pay(round.paid, places)
     and (every id in round.unpaid { can_lapse(id, round.paid, places) })
@@ -86,7 +86,7 @@ spec fn is_entered(id: Text, places: [Place]) -> Bool {
   any place in places { place.entry.id == id }
 }
 
-// What a round's news makes of the places, before any free item is offered.
+// What a round's news makes of the places, before its late payments.
 pub spec fn after_news(round: Round, places: [Place]) -> [Place] {
   places.map(place => {
     is_struck = names(round.struck, place.household, places)
@@ -113,6 +113,24 @@ spec fn status_after(
     :waiting if is_struck => :struck_out
     else => place.status
   }
+}
+
+// The entry didn't pay, and its household wasn't struck out in this round or an earlier one.
+pub spec fn can_pay_late(id: Text, round: Round, told: [Place], struck_before: Set<Text>) -> Bool {
+  any place in told {
+    place.entry.id == id
+      and place.status is :unpaid(_)
+      and not struck_before.has(place.household)
+      and not names(round.struck, place.household, told)
+  }
+}
+
+// What late payments make of the places, before any free item is offered.
+pub spec fn after_late(ids: [Text], places: [Place]) -> [Place] {
+  places.map(place => match place.status {
+    :unpaid(item) if ids.has(place.entry.id) => Place { ..place, status: :paid(item) }
+    else => place
+  })
 }
 
 // What a round would do to the entries. It's worked out beside the draw, so that a round can be
@@ -286,21 +304,63 @@ spec fn struck_if(status: Status, is_struck: Bool) -> Status {
 // written off. So this step comes once the stock has been recounted.
 pub fn Plan.pay_late(
   edit self,
-  ids: [Text],
+  round: Round,
   places: [Place],
   positions: Map<Text, Size>,
   struck_before: Set<Text>,
   items: Inventory,
   edit recount: Recount,
 ) {
+  proved require is_indexed(places, positions) and lineup.keeps_offers(places, @statuses)
+  proved require @strikes(round.struck, places, struck_before)
+  spec told = lineup.settled(places, old @statuses)
+  spec honored = after_late(round.late, told)
+  spec counted = old recount
+
+  claim succeeds
+    == ((every id in round.late { can_pay_late(id, round, told, struck_before) })
+      and every item: Variant {
+        held(honored, item) <= held(told, item) + items.free_after(counted, item)
+      })
+
+  claim if succeeds {
+    lineup.keeps_offers(places, @statuses) and lineup.settled(places, @statuses) == honored
+  }
+
+  claim if succeeds {
+    every item: Variant {
+      held(honored, item) + items.free_after(recount, item)
+        == held(told, item) + items.free_after(counted, item)
+    }
+  }
+
+  claim if round.late.is_empty() { identical(recount, counted) }
+
   var seen = Set<Size>()
-  for id in ids {
+  for done, id in round.late {
+    invariant lineup.keeps_offers(places, @statuses)
+    invariant every each in round.late[..done] { can_pay_late(each, round, told, struck_before) }
+    invariant every each, place in places {
+      seen.has(each) == round.late[..done].has(place.entry.id)
+        and @status_at(each, places) == after_late(round.late[..done], told)[each].status
+    }
+
+    invariant every item: Variant {
+      held(after_late(round.late[..done], told), item) + items.free_after(recount, item)
+        == held(told, item) + items.free_after(counted, item)
+    }
+
+    spec so_far = after_late(round.late[..done], told)
+    spec next = after_late(round.late[..done + 1], told)
     at = position_of(id, positions)
+    prove if seen.has(at) { next == so_far }
     if not seen.add(at) { continue }
     :unpaid(variant) = @status_at(at, places) else fail Refusal.not_unpaid(id)
     household = places[at].household
     if struck_before.has(household) or @struck.has(household) { fail Refusal.household_struck(id) }
 
+    prove next == so_far.with_item_at(at, Place { ..so_far[at], status: :paid(variant) })
+    prove held(honored, variant) >= held(next, variant)
     free = items.free_after(recount, variant)
     if free == 0 { fail Refusal.none_free(id, variant) }
     recount[variant] = free - 1
