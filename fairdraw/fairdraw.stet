@@ -59,6 +59,12 @@ pub type Draw {
       }
     }
   }
+  // Nobody waits for what a later entry was ever offered, so a late payment jumps no one.
+  claim every at, place in @line.places {
+    if place.status.offer() is some(variant) {
+      every earlier in 0..at { not @line.would_take(earlier, variant) }
+    }
+  }
   // An id finds its own entry, and no other.
   claim is_indexed(@line.places, @positions)
   // A strike relies on this to find all of a household.
