@@ -36,3 +36,8 @@ blocks "Refunds, strikes and recounts" '```sh' | sh > stock 2> messages
 cmp /dev/null messages
 blocks "Refunds, strikes and recounts" '```' | cmp - stock
 grep -q withdrawn tmp/sent-12.json || { echo "the third round wasn't kept"; exit 1; }
+
+# So does the fourth, with its late payment.
+blocks "A late payment" '```sh' | sh > results 2> messages
+cmp /dev/null messages
+blocks "A late payment" '```' | cmp - results
