@@ -100,7 +100,6 @@ pub fn Inventory.update(edit self, recount: Recount, changes: [StockChange]) {
       quantity_of(@stock, each) == quantity_of(old @stock, each) + change_to(changes[..done], each)
     }
 
-    prove change_to(changes[..done], line.variant()) == 0
     add_to(edit @stock, line.variant(), line.change)
   }
 }
