@@ -234,12 +234,17 @@ test "more stock is refused if it changes an offer" with scenarios {
   })
 }
 
-test "more stock is accepted if every offer stands" with scenarios {
+test "more stock for those who wait has to come in a round" with scenarios {
   with_sent_results(() => {
+    run = run_rounds([`{"stock": [{"size": "L", "color": "rust", "change": 1}]}`], "--sent first")
+    expect run.exit_code == 0 and run.stdout.contains("dee             2  offered L rust")
+
     change_release((edit release) => release.stock[1].quantity = 2)
-    run = run_command("release --past past --sent first")
-    expect run == run_command("release --past past")
-    expect run.stdout.contains("dee             2  offered L rust")
+    expect run_command("release --past past --sent first") == conflict_at(
+      "first at place 6, dee",
+      sent: "dee (household dee, weight 2, waiting)",
+      now: "dee (household dee, weight 2, offered L rust)",
+    )
   })
 }
 
@@ -634,5 +639,37 @@ test "a late payment that can't be applied is refused, with its round, its id an
     for (rounds, message) in mistakes {
       expect run_rounds([two_lapses, rounds]) == refusal("payments, {message}")
     }
+  })
+}
+
+test "a rerun can't lose a write-off, and offer that item" with scenarios {
+  write_off = `{"unpaid": ["bo2"], "stock": [{"size": "M", "color": "moss", "change": -1}]}`
+  lapse = `{"unpaid": ["bo2"]}`
+  refused = conflict_at(
+    "sent at place 6, dee",
+    sent: "dee (household dee, weight 2, waiting)",
+    now: "dee (household dee, weight 2, offered M moss)",
+  )
+
+  with_example(() => {
+    write_file("sent", run_rounds([write_off], "--print json").stdout)
+    expect run_rounds([lapse], "--sent sent") == refused
+    expect run_rounds([lapse, `{"paid": ["cy"]}`], "--sent sent") == refused
+    expect run_rounds([lapse, `{"paid": ["dee"]}`], "--sent sent") == refused
+
+    one_more = `{"stock": [{"size": "M", "color": "moss", "change": 1}]}`
+    run = run_rounds([write_off, one_more], "--sent sent")
+    expect run.exit_code == 0 and run.stdout.contains("dee             2  offered M moss")
+  })
+}
+
+test "a rerun can't move an id from unpaid to paid, though nobody else had its item"
+    with scenarios {
+  with_lapsed_results(() => {
+    expect run_rounds([`{"unpaid": ["bo2"]}`, `{"paid": ["ann"]}`], "--sent lapsed") == conflict_at(
+      "lapsed at place 5, ann",
+      sent: "ann (household ann, weight 2, didn't pay for L rust)",
+      now: "ann (household ann, weight 2, paid for L rust)",
+    )
   })
 }
