@@ -1,7 +1,7 @@
 // Compares whole draws with a slow, plain model that calls none of the library's code.
 import fairdraw {
-  Draw, Entry, EntryResult, Outcome, PastRelease, PastResult, Release, Round, Status, Stock,
-  StockChange, StockCount, Variant,
+  Conflict, Draw, Entry, EntryResult, Outcome, PastRelease, PastResult, Release, Round, Status,
+  Stock, StockChange, StockCount, Variant,
 }
 import random
 import sha256
@@ -218,35 +218,103 @@ fn breaks_word(was: EntryResult, now: EntryResult) -> Bool {
   now.status != was.status and not steps.has(now.status)
 }
 
-fn first_broken_place(sent: [EntryResult], now: [EntryResult]) -> Int? {
+fn first_where_wrong(
+  sent: [EntryResult],
+  now: [EntryResult],
+  is_wrong: fn(EntryResult, EntryResult) -> Bool,
+) -> Conflict? {
   for at in 0..max(sent.size, now.size) {
-    if at == sent.size or at == now.size or breaks_word(sent[at], now[at]) { return at + 1 }
+    if at == sent.size or at == now.size or is_wrong(sent[at], now[at]) {
+      id = if at < sent.size { sent[at].id } else { now[at].id }
+      return Conflict { place: at + 1, id, sent: sent.get(at), now: now.get(at) }
+    }
   }
 
   none
 }
 
-test "a rerun with a slip in its input is refused just where the model says" (world: u32) {
-  var rng = random.new(world)
-  var release = any_release(edit rng), past = any_past(edit rng)
-  sent = Draw(release, past).results()
-  match rng.below(5) {
-    0 => _ = past.pop()
-    1 => _ = release.entries.pop()
-    2 => release.entries.push(Entry {
-      id: "late",
-      address: "x",
-      payment_token: "x",
-      choices: variants,
-    })
-    3 => release.stock[rng.below(3)].quantity = rng.below(4)
-    else => release.household_limit = 1 + rng.below(3)
+fn model_conflict(sent: [EntryResult], points: [List<EntryResult>]) -> Conflict? {
+  if points.any(rows => rows == sent) { return none }
+  if first_where_wrong(sent, points[points.size - 1], breaks_word) is some(broken) { return broken }
+
+  following = points.filter(rows => first_where_wrong(sent, rows, breaks_word) is none)
+  first_where_wrong(sent, following[0], (was, now) => was != now)
+}
+
+// Returns the first offers, and the results after each round that isn't refused.
+fn model_points(listed: Release, past: [PastRelease], rounds: [Round]) -> List<List<EntryResult>> {
+  var rows = model_order(listed, past), release = listed, struck = List<Text>()
+  make_offers(edit rows, release)
+  var points: List<List<EntryResult>> = [rows]
+  for round in rounds {
+    var next_rows = rows, next_release = release, next_struck = struck
+    if apply_round(edit next_rows, edit next_release, edit next_struck, listed, round) {
+      (rows, release, struck) = (next_rows, next_release, next_struck)
+      points.push(rows)
+    }
   }
 
-  rerun = Draw(release, past)
-  var refused_at: Int? = none
-  rerun.check_sent(sent) catch conflict { refused_at = conflict.place }
-  expect refused_at == first_broken_place(sent, rerun.results())
+  points
+}
+
+type Slip =
+  | lost_past
+  | lost_entry
+  | extra_entry
+  | wrong_quantity
+  | wrong_limit
+  | lost_round
+  | lost_changes
+  | lost_strikes
+  | unpaid_as_paid
+  | swapped_rounds
+
+test "a rerun with a slip in its input is refused just where the model says" (world: u32) {
+  var rng = random.new(world)
+  listed = any_release(edit rng)
+  true_past = any_past(edit rng)
+  var true_rounds = List<Round>()
+  for _ in 0..5 {
+    points = model_points(listed, true_past, true_rounds)
+    true_rounds.push(any_round(points[points.size - 1], edit rng))
+  }
+
+  printed = model_points(listed, true_past, true_rounds)
+  for slip in Slip.all {
+    var release = copy listed, past = copy true_past, rounds = copy true_rounds
+    match slip {
+      :lost_past => _ = past.pop()
+      :lost_entry => _ = release.entries.pop()
+      :extra_entry => release.entries.push(Entry {
+        id: "late",
+        address: "x",
+        payment_token: "x",
+        choices: variants,
+      })
+      :wrong_quantity => release.stock[rng.below(3)].quantity = rng.below(4)
+      :wrong_limit => release.household_limit = 1 + rng.below(3)
+      :lost_round => _ = rounds.remove(rng.below(5))
+      :lost_changes => for edit round in rounds { round.stock.clear() }
+      :lost_strikes => for edit round in rounds { round.struck.clear() }
+      :unpaid_as_paid => for edit round in rounds { swap(edit round.paid, edit round.unpaid) }
+      :swapped_rounds => rounds.swap(rng.below(5), rng.below(5))
+    }
+
+    points = model_points(release, past, rounds)
+    rng.shuffle(edit release.entries)
+    var rerun = Draw(release, past)
+
+    // The model leaves these out too.
+    for round in rounds {
+      rerun.apply(round) catch _ {}
+    }
+
+    for sent in printed + points {
+      var refusal: Conflict? = none
+      rerun.check_sent(sent) catch conflict { refusal = conflict }
+      expect refusal == model_conflict(sent, points)
+    }
+  }
 }
 
 // Works the record out from the model's rows.
