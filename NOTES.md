@@ -1,7 +1,7 @@
 # Notes
 
 ## Open questions
-- Should a late payment be honored when its item has gone to someone else, or been written off? The ticket doesn't say, and honoring it would break rule 1. So it's refused unless one of that size and color is free. The shop can free or add one in the same round.
+None.
 
 ## Rules that always hold
 1. The shop never has more offers open or paid for a size and color than it has in stock, as the rounds have changed it.
@@ -12,7 +12,7 @@
 6. Nobody is skipped: once a round's late payments have theirs, each free item goes to the first in the drawn order who can take it, and none stays free while there is one.
 7. Every entry gets exactly one result.
 8. A run that accepts the sent results never takes back or changes an offer or a payment that they show, except by a refund or a strike in its payments.
-9. Results that were printed for the same release and past are always accepted, however many rounds have been added to the payments since, and however the entries are ordered.
+9. Sent results are accepted exactly when this release, past and payments gave them, at the start or after some round, however the entries are ordered.
 10. A household that's been struck out never gets another offer in that release, and never earns a loss from it.
 11. No offer is withdrawn unless its household was struck out, and no payment is undone unless it was refunded.
 12. A round that's refused leaves the draw as it was.
@@ -39,5 +39,5 @@
 - A past release is one loss for a household that had an eligible entry and no offer, and wasn't struck out. Sitting one out neither adds a loss nor clears one.
 - The draw is refused if an entry's id, a stock line's variant or a past release's number is repeated, or if a past release's number isn't below this one's. A blank seed and a limit of 0 are refused too, and the command refuses a JSON field that it doesn't know, or a repeat of any option but `--past`.
 - Sent results are read and checked last, so a mistake in another file, or a payment that can't be applied, is what's reported.
-- Only the results are compared with those sent. A change that leaves them standing is accepted, such as more stock that goes to someone who was waiting, or a corrected address. So `--sent` doesn't notice a write-off that's dropped from the payments, if the item stays free or goes to someone who was waiting. Nor does it notice an id that's moved from `unpaid` to `paid`, if nobody else was offered its item.
+- Only the results are compared with those sent, so a change that leaves them as they were is accepted. That may be a corrected address, a lost write-off of an item that nobody was waiting for, or a lost strike of a household that had no open offer and nobody waiting or at the limit.
 - A `--sent` file that holds `[]` is the results of a release with no entries. It doesn't mean that nothing has been sent yet.

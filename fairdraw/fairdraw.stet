@@ -11,10 +11,11 @@ import json { Json }
 import ./history { History, recent_losses }
 import ./households { Link, are_tied }
 import ./inventory { Inventory }
+import ./journal { Time }
 import ./lineup { Lineup, Place, held, households_in, is_indexed, stay_together }
 import ./order { Lottery }
 import ./releases { quantity_of }
-import ./reruns
+import ./reruns { results_at }
 import ./rounds { Plan, has_open_offer }
 
 pub type Release = releases.Release
@@ -44,6 +45,7 @@ pub type Draw {
   line: Lineup,
   positions: Map<Text, Size>,
   struck: Set<Text> = Set(),  // These households have been struck out.
+  points: List<Time>,  // These are when the first offers were out, and when each round ended.
 }
   // No variant has more offers open or paid than its stock, and the rest of that is free.
   claim every variant: Variant {
@@ -78,6 +80,10 @@ pub type Draw {
       place.status is not :withdrawn(_) | :struck_out | :at_household_limit
     }
   }
+  claim @points.last() == @line.journal.now()
+  claim every time in @points { time <= @line.journal.now() }
+  claim reruns.never_goes_back(@line, @points)
+  claim every method { keeps_results(old self, self) }
   claim every method {
     every household in old @struck { @struck.has(household) }
   }
@@ -87,6 +93,13 @@ pub type Draw {
       and identical(@items.listed, old @items.listed)
       and keeps_promises(old @line, @line)
   }
+
+// The draw still knows the results that it had at each earlier point.
+spec fn keeps_results(before: Draw, after: Draw) -> Bool {
+  after.points.size >= before.points.size and every point, time in before.points {
+    after.points[point] == time and results_at(after.line, time) == results_at(before.line, time)
+  }
+}
 
 spec fn keeps_promises(before: Lineup, after: Lineup) -> Bool {
   after.limit == before.limit
@@ -163,6 +176,7 @@ pub fn Draw.new(release: Release, past: [PastRelease]) -> Draw fails Problem {
 
   claim if succeeds { judges_eligibility(result.line.places, result.items.stock) }
   claim if succeeds { starts_fairly(result.line, result.items.stock) }
+  claim if succeeds { result.points.size == 1 }
 
   releases.check_past(past, release.number)
   stock = releases.stock_by_variant(release.stock)
@@ -172,7 +186,8 @@ pub fn Draw.new(release: Release, past: [PastRelease]) -> Draw fails Problem {
   var items = Inventory { listed: stock, stock, free: stock }
   line = first_offers(places, edit items.free, release.household_limit)
   positions = positions_by_id(line.places)
-  Draw { number: release.number, items, line, positions }
+  points: List<Time> = [line.journal.now()]
+  Draw { number: release.number, items, line, positions, points }
 }
 
 spec fn is_valid(release: Release, past: [PastRelease]) -> Bool {
@@ -381,6 +396,7 @@ pub fn Draw.apply(edit self, round: Round) fails Refusal {
       and (every id in round.late { rounds.can_pay_late(id, round, told, old @struck) })
       and has_enough(round.stock, old @items, honored))
   claim if fails { identical(self, old self) }
+  claim if succeeds { @points.size == (old @points).size + 1 }
 
   // Apart from the news, the only change is that some who were waiting get offers.
   claim if succeeds {
@@ -448,6 +464,8 @@ pub fn Draw.apply(edit self, round: Round) fails Refusal {
   @line.settle(plan.statuses)
   @struck.add_all(plan.struck)
   @line.hand_out(edit @items.free, recount.keys())
+  proof a_round_never_goes_back(old @line, @line, @points)
+  @points.push(@line.journal.now())
 }
 
 // Each change is to a different variant that the release stocked, and leaves enough for its offers.
@@ -471,6 +489,7 @@ pub fn Draw.mark_paid(edit self, id: Str) fails Refusal {
   claim never panics
   claim succeeds == has_open_offer(old @line.places, id)
   claim if fails { identical(self, old self) }
+  claim if succeeds { @points.size == (old @points).size + 1 }
 
   // That offer becomes paid, and nothing else changes.
   claim if succeeds {
@@ -493,6 +512,7 @@ pub fn Draw.pass_on(edit self, unpaid: [Text]) fails Refusal {
   claim terminates
   claim succeeds == every id in unpaid { has_open_offer(old @line.places, id) }
   claim if fails { identical(self, old self) }
+  claim if succeeds { @points.size == (old @points).size + 1 }
 
   // Those offers become unpaid, and the only other change is that some who were waiting get offers.
   claim if succeeds {
@@ -523,6 +543,7 @@ pub fn Draw.pass_on(edit self, unpaid: [Text]) fails Refusal {
 
 // Returns a result for every entry, in the order drawn.
 pub fn Draw.results(self) -> List<EntryResult> {
+  claim result == results_at(@line, @line.journal.now())
   claim result.size == @line.places.size
   claim every at, place in @line.places {
     result[at].id == place.entry.id
@@ -571,13 +592,26 @@ pub fn Draw.stock_counts(self) -> List<StockCount> {
   inventory.counts_of(@items.stock, @line)
 }
 
-// Fails unless the results follow from `sent`, which are those that the shop last acted on. Call it
-// once every round of payments has been applied.
+// Fails unless `sent`, the results that the shop last acted on, are exactly this draw's first
+// offers or its results after some round. Call it once every round of payments has been applied.
+//
+// The conflict is at the first place where the latest results don't follow from those sent. If they
+// all do, it's at the first place that differs in the earliest results that follow.
 pub fn Draw.check_sent(self, sent: [EntryResult]) fails Conflict {
   claim never panics
   claim terminates
-  claim succeeds == reruns.follows(sent, @results())
-  claim if fails Conflict(conflict) { reruns.is_first(conflict, sent, @results()) }
+  claim succeeds == any time in @points { results_at(@line, time) == sent }
+  claim if succeeds { reruns.follows(sent, @results()) }
+  claim if fails Conflict(conflict) {
+    if reruns.follows(sent, @results()) {
+      any point, time in @points {
+        reruns.is_earliest(point, sent, @line, @points)
+          and reruns.is_first_difference(conflict, sent, results_at(@line, time))
+      }
+    } else {
+      reruns.is_first(conflict, sent, @results())
+    }
+  }
 
   // Whoever was told of an offer still has that one, and only a refund follows a payment.
   claim if succeeds {
@@ -587,6 +621,7 @@ pub fn Draw.check_sent(self, sent: [EntryResult]) fails Conflict {
   }
 
   if reruns.first_conflict(sent, @results()) is some(conflict) { fail conflict }
+  if reruns.first_difference(sent, @line, @points) is some(conflict) { fail conflict }
 }
 
 spec fn keeps_offer(was: Status, now: Status) -> Bool {
@@ -672,26 +707,27 @@ pub proof fn own_results_are_accepted(draw: Draw) {
 
 pub proof fn accepted_results_stay_accepted(before: Draw, after: Draw, sent: [EntryResult]) {
   // Draw claims this of every method.
-  require keeps_promises(before.line, after.line)
+  require keeps_results(before, after)
   claim if before.check_sent(sent) succeeds { after.check_sent(sent) succeeds }
+}
 
-  // A household that's at its limit stays there.
-  prove every household: Text {
-    lineup.offers_to(after.line.places, household)
-      >= lineup.offers_to(before.line.places, household)
+// These two say that it accepts no others. They speak only of what `results` returned, so they'd
+// catch a slip in how the draw remembers that.
+pub proof fn only_first_offers_are_accepted_at_first(
+  release: Release,
+  past: [PastRelease],
+  sent: [EntryResult],
+) {
+  claim if Draw(release, past) returns draw and draw.check_sent(sent) succeeds {
+    sent == draw.results()
   }
+}
 
-  if before.results() returns earlier and after.results() returns later {
-    prove every at, was in earlier {
-      if was.status is :at_household_limit {
-        before.line.places[at].status is :waiting
-          and lineup.offers_to(after.line.places, after.line.places[at].household)
-            == after.line.limit
-      }
-    }
-
-    prove reruns.follows(earlier, later)
-    prove if reruns.follows(sent, earlier) { reruns.follows(sent, later) }
+pub proof fn a_round_adds_only_its_own_results(before: Draw, after: Draw, sent: [EntryResult]) {
+  // `apply`, `mark_paid` and `pass_on` claim this when they succeed.
+  require keeps_results(before, after) and after.points.size == before.points.size + 1
+  claim if after.check_sent(sent) succeeds and sent != after.results() {
+    before.check_sent(sent) succeeds
   }
 }
 

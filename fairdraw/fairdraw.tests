@@ -299,6 +299,19 @@ test "a draw accepts its earlier results, and a rerun that lacks its payments is
   expect rerun.check_sent(draw.results()) fails Conflict { place: 2, .. }
 }
 
+test "results from partway through a round are refused, though the draw's follow from them" {
+  var (draw, ids) = four_in_line()
+  var rerun = copy draw
+  draw.mark_paid(ids[0])
+  halfway = draw.results()
+  draw.mark_paid(ids[1])
+  rerun.apply(Round { paid: [ids[0], ids[1]] })
+  expect rerun.results() == draw.results()
+
+  expect draw.check_sent(halfway) succeeds
+  expect rerun.check_sent(halfway) fails Conflict { place: 2, .. }
+}
+
 test "a draw's record gives more weight next time only to those who never had an offer" {
   var (draw, ids) = four_in_line()
   draw.mark_paid(ids[0])

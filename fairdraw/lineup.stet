@@ -1,5 +1,6 @@
 // The entries in their drawn order, and how items are offered down it.
 import json { Json }
+import ./journal { Journal, Time }
 import ./releases { Entry, Fault, Limit, Variant, quantity_of }
 
 pub type Status =
@@ -82,6 +83,7 @@ pub spec fn is_indexed(places: [Place], positions: Map<Text, Size>) -> Bool {
 pub type Lineup {
   pub readonly places: List<Place>,
   pub readonly limit: Limit,
+  pub readonly journal: Journal = Journal(),
   offer_counts: Map<Text, Int> = Map(),
   // The places that chose each variant, last first. Those that can't take it any more are dropped
   // as they come up, so that no later round has to pass them again.
@@ -166,6 +168,31 @@ pub fn Lineup.has_room(self, household: Text) -> Bool {
   (@offer_counts.get(household) else 0) < @limit
 }
 
+// Returns what the results showed for this place, at this time.
+pub fn Lineup.shown_at(self, at: Size, time: Time) -> Status {
+  require at < @places.size
+  claim never panics
+  claim terminates
+
+  household = @places[at].household
+  status = @journal.status_at(at, time) else @places[at].status
+  if status is not :waiting { return status }
+  had_room = @has_room(household) or @journal.has_offer_since(household, time)
+  if had_room { :waiting } else { :at_household_limit }
+}
+
+// Whatever has changed since, each earlier time still shows what it did.
+pub spec fn remembers(before: Lineup, after: Lineup) -> Bool {
+  opaque
+  after.places.size == before.places.size
+    and after.journal.now() >= before.journal.now()
+    and every at in 0..before.places.size {
+      every time in 0..=before.journal.now() {
+        after.shown_at(at, time) == before.shown_at(at, time)
+      }
+    }
+}
+
 // The entry at this place would be offered the variant, if one were free.
 pub spec fn Lineup.would_take(self, at: Int, variant: Variant) -> Bool {
   0 <= at < @places.size
@@ -225,6 +252,7 @@ pub fn Lineup.hand_out(edit self, edit free: Map<Variant, Size>, added: [Variant
   spec items = old free
   claim terminates
   claim only_adds_offers(old self, self)
+  claim remembers(old self, self)
   claim if added.is_empty() { @places == old @places }
   claim every variant: Variant {
     held(@places, variant) + quantity_of(free, variant)
@@ -279,6 +307,7 @@ pub fn Lineup.hand_out(edit self, edit free: Map<Variant, Size>, added: [Variant
 
     invariant if added.is_empty() { turns.items().is_empty() and @places == old @places }
     invariant only_adds_offers(old self, self)
+    invariant remembers(old self, self)
     invariant skips_nobody(old self, self)
     invariant every household: Text {
       offers_to(@places, household) >= offers_to(old @places, household)
@@ -336,6 +365,7 @@ spec fn distance_left(turns: [Turn], end: Int) -> Int { turns.sum(turn => end + 
 
 fn Lineup.first_taker(edit self, variant: Variant) -> Size? {
   claim @places == old @places and @limit == old @limit
+  claim remembers(old self, self)
   claim if result is some(at) { @would_take(at, variant) }
   claim every taker in 0..@places.size {
     if @would_take(taker, variant) { result is some(at) and at <= taker }
@@ -418,12 +448,14 @@ pub spec fn keeps_offers(places: [Place], statuses: Map<Size, Status>) -> Bool {
 pub fn Lineup.settle(edit self, statuses: Map<Size, Status>) {
   proved require keeps_offers(@places, statuses)
   claim @limit == old @limit and @places == settled(old @places, statuses)
+  claim remembers(old self, self)
   claim every household: Text {
     offers_to(@places, household) == offers_to(old @places, household)
   }
 
   for at, status in statuses {
     invariant @limit == old @limit and @places.size == (old @places).size
+    invariant remembers(old self, self)
     invariant every each, was in old @places {
       @places[each] == if _rest.has(each) { was } else { settled(old @places, statuses)[each] }
     }
@@ -432,6 +464,7 @@ pub fn Lineup.settle(edit self, statuses: Map<Size, Status>) {
       offers_to(@places, household) == offers_to(old @places, household)
     }
 
+    @journal.note_change(at, @places[at].status)
     @places[at].status = status
   }
 }
@@ -477,6 +510,7 @@ fn take_one(edit items: Map<Variant, Size>, variant: Variant) {
 fn Lineup.offer(edit self, at: Size, variant: Variant) {
   proved require @would_take(at, variant)
   claim @limit == old @limit
+  claim remembers(old self, self)
   claim @places
     == (old @places).with_item_at(at, Place { ..(old @places)[at], status: :offered(variant) })
   claim every other: Variant {
@@ -490,6 +524,7 @@ fn Lineup.offer(edit self, at: Size, variant: Variant) {
   claim @places.count(place => place.status is :waiting)
     < (old @places).count(place => place.status is :waiting)
 
+  @journal.note_offer(at, @places[at].household)
   @places[at].status = :offered(variant)
   @offer_counts.increment(@places[at].household)
 }

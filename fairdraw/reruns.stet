@@ -1,7 +1,9 @@
-// Whether a draw's results follow from those that the shop has already acted on.
+// Whether a draw ever gave the results that the shop has already acted on.
 import ./fairdraw { EntryResult }
+import ./journal { Time }
+import ./lineup { Lineup, Status }
 
-// The first place whose result doesn't follow from the one that was sent.
+// A place where the draw disagrees with the results that were sent. `Draw.check_sent` says which.
 pub data Conflict {
   place: Int,  // Places count from 1.
   id: Text,    // This is the sent result's id, or the draw's if the sent results have ended.
@@ -75,14 +77,117 @@ pub fn first_conflict(sent: [EntryResult], now: [EntryResult]) -> Conflict? {
 
 fn can_follow(was: EntryResult, now: EntryResult) -> Bool {
   if now.id != was.id or now.household != was.household or now.weight != was.weight { return false }
-  match was.status {
+  can_become(was.status, now.status)
+}
+
+fn can_become(was: Status, now: Status) -> Bool {
+  match was {
     // Any number of rounds may have passed, so it may have had an offer and settled it since.
-    :waiting => now.status is not :ineligible(_)
-    :offered(variant) => now.status.offer() == variant
-    :paid(variant) => now.status == was.status or now.status == :refunded(variant)
-    :unpaid(variant) =>
-      now.status is :unpaid(item) | :paid(item) | :refunded(item) and item == variant
-    :at_household_limit => now.status is :at_household_limit | :struck_out
-    :refunded(_) | :withdrawn(_) | :struck_out | :ineligible(_) => now.status == was.status
+    :waiting => now is not :ineligible(_)
+    :offered(variant) => now.offer() == variant
+    :paid(variant) => now == was or now == :refunded(variant)
+    :unpaid(variant) => now is :unpaid(item) | :paid(item) | :refunded(item) and item == variant
+    :at_household_limit => now is :at_household_limit | :struck_out
+    :refunded(_) | :withdrawn(_) | :struck_out | :ineligible(_) => now == was
   }
+}
+
+pub spec fn results_at(line: Lineup, time: Time) -> [EntryResult] {
+  opaque
+
+  claim result.size == line.places.size
+  claim every at, place in line.places {
+    result[at].id == place.entry.id
+      and result[at].household == place.household
+      and result[at].weight == place.weight
+      and result[at].status == line.shown_at(at, time)
+  }
+
+  range_list(0, line.places.size).map(at => {
+    place = line.places[at]
+    status = line.shown_at(at, time)
+    EntryResult { id: place.entry.id, household: place.household, weight: place.weight, status }
+  })
+}
+
+// The results at each of these times follow from those at the times before it.
+pub spec fn never_goes_back(line: Lineup, times: [Time]) -> Bool {
+  opaque
+  every later in 0..times.size {
+    every earlier in 0..=later {
+      follows(results_at(line, times[earlier]), results_at(line, times[later]))
+    }
+  }
+}
+
+// The results follow from those sent at this point, and at none before it.
+pub spec fn is_earliest(point: Int, sent: [EntryResult], line: Lineup, times: [Time]) -> Bool {
+  0 <= point < times.size
+    and follows(sent, results_at(line, times[point]))
+    and every earlier in 0..point { not follows(sent, results_at(line, times[earlier])) }
+}
+
+// It's at the first place that differs at all, and holds what each side has there.
+pub spec fn is_first_difference(
+  conflict: Conflict,
+  sent: [EntryResult],
+  now: [EntryResult],
+) -> Bool {
+  at = conflict.place - 1
+  sent.get(at) != now.get(at)
+    and (every earlier in 0..at { sent.get(earlier) == now.get(earlier) })
+    and conflict.sent == sent.get(at)
+    and conflict.now == now.get(at)
+    and conflict.sent?.id == conflict.id
+}
+
+// Compares `sent` with the earliest results that follow from it. No result ever goes back, so if it
+// isn't those, it isn't the results at any of these times.
+pub fn first_difference(sent: [EntryResult], line: Lineup, times: [Time]) -> Conflict? {
+  proved require never_goes_back(line, times)
+  proved require times.last() is some(last) and follows(sent, results_at(line, last))
+  claim (result is none) == any time in times { results_at(line, time) == sent }
+  claim if result is some(conflict) {
+    any point, time in times {
+      is_earliest(point, sent, line, times)
+        and is_first_difference(conflict, sent, results_at(line, time))
+    }
+  }
+
+  point = earliest_point(sent, line, times)
+  for at, was in sent {
+    status = line.shown_at(at, times[point])
+    if status == was.status { continue }
+    return Conflict { place: at + 1, id: was.id, sent: was, now: EntryResult { ..was, status } }
+  }
+
+  none
+}
+
+// A place that follows goes on following, so this takes one pass over the places and the times.
+fn earliest_point(sent: [EntryResult], line: Lineup, times: [Time]) -> Size {
+  proved require never_goes_back(line, times)
+  proved require times.last() is some(last) and follows(sent, results_at(line, last))
+  claim is_earliest(result, sent, line, times)
+
+  var point: Size = 0
+  for at, was in sent {
+    invariant point < times.size
+    invariant every earlier in 0..point { not follows(sent, results_at(line, times[earlier])) }
+    invariant every done in 0..at { follows_at(sent, results_at(line, times[point]), done) }
+
+    while not can_become(was.status, line.shown_at(at, times[point])) {
+      decreases times.size - point
+      invariant point < times.size
+      invariant every earlier in 0..point { not follows(sent, results_at(line, times[earlier])) }
+      invariant every done in 0..at { follows_at(sent, results_at(line, times[point]), done) }
+
+      prove not follows_at(sent, results_at(line, times[point]), at)
+      prove point + 1 < times.size
+      prove follows(results_at(line, times[point]), results_at(line, times[point + 1]))
+      point += 1
+    }
+  }
+
+  point
 }

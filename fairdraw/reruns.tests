@@ -1,4 +1,3 @@
-import ./lineup { Status }
 import ./releases { Variant }
 
 const moss = Variant { size: "M", color: "moss" }

@@ -14,7 +14,7 @@ data Options {
   release: cli.File,
   past: List<cli.File>,    // a past release's record; give one for each
   payments: cli.File?,     // every round so far of payments, refunds, strikes and stock changes
-  sent: cli.File?,         // the JSON results that you last acted on; refuse to go back on them
+  sent: cli.File?,         // the JSON results that you last acted on, which this run has to give
   print: Output = :table,  // the results, the record that later draws take as --past, or the stock
 }
 
