@@ -673,3 +673,50 @@ test "a rerun can't move an id from unpaid to paid, though nobody else had its i
     )
   })
 }
+
+const all_pay = `{"paid": ["ann", "bo2", "cy"]}`
+
+// Returns the outcomes in the record that these rounds give, in the drawn order.
+fn outcomes_after(rounds: [Str]) -> List<Text> {
+  record = json.decode_strict<PastRelease>(run_rounds(rounds, "--print record").stdout)
+  record.results.map(past => "{past.outcome.name}")
+}
+
+// Returns an entry's weight in the next release, given the record of these rounds.
+fn next_weight(rounds: [Str], id: Str) -> Int? {
+  write_file("record", run_rounds(rounds, "--print record").stdout)
+  write_file("next", example_release.replace(`"number": 12`, `"number": 13`))
+  printed = run_command("next --past past --past record --print json").stdout
+  json.decode_strict<List<EntryResult>>(printed).first_where(row => row.id == id)?.weight
+}
+
+const ann_is_refunded =
+  `{"refunded": ["ann"], "stock": [{"size": "L", "color": "rust", "change": -1}]}`
+
+test "a refunded entry earns a loss" with scenarios {
+  with_example(() => {
+    expect next_weight([all_pay, ann_is_refunded], "ann") == 3
+    expect outcomes_after([all_pay, ann_is_refunded])[4] == "lost"
+  })
+}
+
+test "a refunded entry is recorded as offered if it's struck out, before or after" with scenarios {
+  strike = `{"struck": ["ann"]}`
+  rounds = each([all_pay, strike, ann_is_refunded], [all_pay, ann_is_refunded, strike])
+  with_example(() => {
+    expect next_weight(rounds, "ann") == 1
+    expect outcomes_after(rounds)[4] == "offered"
+  })
+}
+
+test "a refunded entry's household stays at its limit, and shares the loss" with scenarios {
+  rounds = [
+    all_pay,
+    `{"refunded": ["bo2"], "stock": [{"size": "M", "color": "moss", "change": -1}]}`,
+  ]
+  with_example(() => {
+    expect results_after(rounds, "bo bo3") == ["at the household limit", "at the household limit"]
+    expect outcomes_after(rounds)[1..4] == ["lost", "lost", "lost"]
+    for id in ["bo", "bo2", "bo3"] { expect next_weight(rounds, id) == 2 }
+  })
+}
