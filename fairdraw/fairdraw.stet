@@ -789,6 +789,29 @@ spec fn took_part(places: [Place], household: Text) -> Bool {
   }
 }
 
+// A household that took part and is left with nothing earns a loss, unless it failed to pay or was
+// struck out. It has the same setting as `missing_out_adds_a_loss`.
+pub proof fn going_without_earns_a_loss(draw: Draw, at: Size, past: [PastRelease], count: Size) {
+  require past.all(earlier => earlier.number < draw.number)
+  require at < draw.line.places.size and count >= 1
+  require is_grouped(entries_in(draw.line.places), households_in(draw.line.places))
+
+  spec household = draw.line.places[at].household
+
+  require took_part(draw.line.places, household) and not draw.struck.has(household)
+  require every place in draw.line.places {
+    if place.household == household { place.status is not :offered(_) | :paid(_) | :unpaid(_) }
+  }
+
+  claim if draw.record() returns record
+      and draw.line.places[at].entry.links() returns links
+      and not links.is_empty() {
+    recent_losses(past + [record], count, links) == recent_losses(past, count - 1, links) + 1
+  }
+
+  missing_out_adds_a_loss(draw, at, past, count)
+}
+
 // Whatever rounds follow a strike, the household has just the offers that it had then.
 pub proof fn struck_households_get_no_offer(before: Draw, after: Draw, household: Text) {
   // Draw claims this of every method.
