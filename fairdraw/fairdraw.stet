@@ -641,30 +641,36 @@ spec fn keeps_offer(was: Status, now: Status) -> Bool {
 
 // Returns what later draws need to know of this one. Call it once the last offer has been made.
 pub fn Draw.record(self) -> PastRelease {
-  claim result.number == @number and is_record_of(result.results, @line.places)
+  claim result.number == @number and is_record_of(result.results, @line.places, @struck)
 
   results = @line.places.map(place => PastResult {
     address: place.entry.address,
     payment_token: place.entry.payment_token,
-    outcome: outcome_of(place.status),
+    outcome: outcome_of(place, @struck),
   })
 
   PastRelease { number: @number, results }
 }
 
-spec fn is_record_of(results: [PastResult], places: [Place]) -> Bool {
+spec fn is_record_of(results: [PastResult], places: [Place], struck: Set<Text>) -> Bool {
   results.size == places.size and every at, place in places {
     results[at].address == place.entry.address
       and results[at].payment_token == place.entry.payment_token
-      and (results[at].outcome is :offered) == place.status.had_offer()
+      and (results[at].outcome is :offered) == clears_losses(place, struck)
       and (results[at].outcome is :ineligible) == (place.status is :ineligible(_) | :struck_out)
   }
 }
 
-fn outcome_of(status: Status) -> Outcome {
-  match status {
+spec fn clears_losses(place: Place, struck: Set<Text>) -> Bool {
+  place.status.had_offer() and (place.status is not :refunded(_) or struck.has(place.household))
+}
+
+fn outcome_of(place: Place, struck: Set<Text>) -> Outcome {
+  match place.status {
     :ineligible(_) | :struck_out => :ineligible
     :waiting | :at_household_limit => :lost
+    // The draw can't know why the shop refunded, so only a strike puts it down to the customer.
+    :refunded(_) if not struck.has(place.household) => :lost
     :offered(_) | :paid(_) | :unpaid(_) | :refunded(_) | :withdrawn(_) => :offered
   }
 }
@@ -770,7 +776,7 @@ pub proof fn missing_out_adds_a_loss(draw: Draw, at: Size, past: [PastRelease], 
       and place.entry.links() returns links
       and not links.is_empty() {
     recent_losses(past + [record], count, links)
-      == if lineup.offers_to(draw.line.places, place.household) > 0 {
+      == if is_cleared(draw, place.household) {
         0
       } else {
         recent_losses(past, count - 1, links) + Int(took_part(draw.line.places, place.household))
@@ -778,8 +784,14 @@ pub proof fn missing_out_adds_a_loss(draw: Draw, at: Size, past: [PastRelease], 
   }
 
   if draw.record() returns record and place.entry.links() returns links and not links.is_empty() {
-    record_speaks_for_households(draw.line.places, record.results, at)
+    record_speaks_for_households(draw.line.places, draw.struck, record.results, at)
     history.newest_release_counts(past, record, count, links)
+  }
+}
+
+spec fn is_cleared(draw: Draw, household: Text) -> Bool {
+  any place in draw.line.places {
+    place.household == household and clears_losses(place, draw.struck)
   }
 }
 

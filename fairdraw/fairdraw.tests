@@ -138,13 +138,29 @@ test "only a payment that stands can be refunded" {
   expect draw.results() == before
 }
 
-test "a refunded offer still uses up the household limit, and is recorded as offered" {
+test "a refunded offer still uses up the household limit, and is recorded as lost" {
   entries = ["a", "b"].map(id => Entry { ..entry_of(id, "M"), address: "one St" })
   var draw = Draw(release_of([("M", 1)], entries), [])
   winner = draw.results()[0].id
   draw.apply(Round { paid: [winner], refunded: [winner] })
   expect draw.statuses() == [:refunded(red("M")), :at_household_limit]
-  expect draw.record().results[0].outcome == :offered
+  expect draw.record().results[0].outcome == :lost
+}
+
+test "another offer in a refunded entry's household still clears the losses" {
+  entries = ["a", "b"].map(id => Entry { ..entry_of(id, "M"), address: "one St" })
+  release = Release { ..release_of([("M", 2)], entries), household_limit: 2 }
+  (round, weight) = each(
+    (Round { paid: ["b"] }, 1),
+    (Round { unpaid: ["b"] }, 1),
+    (Round { paid: ["b"], refunded: ["b"] }, 2),
+  )
+
+  var draw = Draw(release, [])
+  draw.apply(Round { paid: ["a"], refunded: ["a"] })
+  draw.apply(round)
+  next = Draw(Release { ..release, number: 11 }, [draw.record()])
+  expect next.results().all(row => row.weight == weight)
 }
 
 test "naming any entry strikes out its whole household, and leaves what was settled" {

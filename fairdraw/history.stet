@@ -4,7 +4,8 @@ part proofs/history
 import json { Json }
 import ./households { Link, are_tied }
 
-// An entry that had an offer is `offered`, whether or not it paid.
+// An entry that had an offer is `offered`, whether or not it paid. But one that was refunded has
+// `lost`, unless its household was struck out.
 pub type Outcome = ineligible | lost | offered
 
 pub data PastResult { address: Text, payment_token: Text, outcome: Outcome }

@@ -44,10 +44,15 @@ proof fn weights_only_fall(few: List<Place>, many: List<Place>, past: [PastRelea
   )
 }
 
-proof fn record_speaks_for_households(places: List<Place>, results: [PastResult], at: Size) {
+proof fn record_speaks_for_households(
+  places: List<Place>,
+  struck: Set<Text>,
+  results: [PastResult],
+  at: Size,
+) {
   require at < places.size
   require is_grouped(entries_in(places), households_in(places))
-  require is_record_of(results, places)
+  require is_record_of(results, places, struck)
 
   spec links = links_in(entries_in(places))
   claim every outcome: Outcome {

@@ -318,11 +318,12 @@ test "a rerun with a slip in its input is refused just where the model says" (wo
 }
 
 // Works the record out from the model's rows.
-fn model_record(release: Release, rows: [EntryResult]) -> PastRelease {
+fn model_record(release: Release, rows: [EntryResult], struck: [Text]) -> PastRelease {
   results = rows.map(row => {
     entry = release.entries.first_where(each => each.id == row.id) else panic("it was entered")
     outcome: Outcome = match row.status {
-      :offered(_) | :paid(_) | :unpaid(_) | :refunded(_) | :withdrawn(_) => :offered
+      :offered(_) | :paid(_) | :unpaid(_) | :withdrawn(_) => :offered
+      :refunded(_) => if struck.has(row.household) { :offered } else { :lost }
       :waiting | :at_household_limit => :lost
       :ineligible(_) | :struck_out => :ineligible
     }
@@ -354,7 +355,7 @@ test "a season of releases matches the model, when each takes the records of tho
 
     settle_offers(edit draw, edit rows, release, edit rng)
     past.push(draw.record())
-    model_past.push(model_record(release, rows))
+    model_past.push(model_record(release, rows, struck: []))
     expect past == model_past
   }
 }
@@ -500,7 +501,7 @@ test "whole rounds are applied or refused as the model says" (world: u32) {
     }
 
     expect draw.results() == rows
-    expect draw.record() == model_record(release, rows)
+    expect draw.record() == model_record(release, rows, struck)
     expect draw.stock_counts() == model_counts(release, rows)
     sent.push(rows)
     for earlier in sent { draw.check_sent(earlier) }
