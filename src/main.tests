@@ -720,3 +720,25 @@ test "a refunded entry's household stays at its limit, and shares the loss" with
     for id in ["bo", "bo2", "bo3"] { expect next_weight(rounds, id) == 2 }
   })
 }
+
+test "the record is refused until no offer is open" with scenarios {
+  with_example(() => {
+    expect run_command("release --past past --print record")
+      == refusal("it's too early for the record: 3 offers are open, and the first is cy's")
+    expect run_rounds([two_rounds], "--print record")
+      == refusal("it's too early for the record: 1 offer is open, dee's")
+    expect outcomes_after([two_rounds, `{"paid": ["dee"]}`]).join(" ")
+      == "offered offered lost lost offered offered ineligible lost"
+  })
+}
+
+test "any other refusal comes before that of an early record" with scenarios {
+  with_sent_results(() => {
+    write_file("wrong", `[{"paid": ["zed"]}]`)
+    for mistake in ["--past past", "--payments wrong", "--sent nowhere", "--sent last"] {
+      refused = run_command("release --past past {mistake}")
+      expect refused.exit_code == 2
+      expect run_command("release --past past {mistake} --print record") == refused
+    }
+  })
+}
