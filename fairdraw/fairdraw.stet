@@ -641,6 +641,9 @@ spec fn keeps_offer(was: Status, now: Status) -> Bool {
 
 // Returns what later draws need to know of this one. Call it once the last offer has been made.
 pub fn Draw.record(self) -> PastRelease {
+  // An open offer may yet pass to someone whom the record would show as having lost.
+  claim succeeds == every id: Text { not has_open_offer(@line.places, id) }
+
   claim result.number == @number and is_record_of(result.results, @line.places, @struck)
 
   results = @line.places.map(place => PastResult {
