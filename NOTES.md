@@ -19,6 +19,7 @@ None.
 13. A late payment is for just what the entry was offered, and doesn't use up the household limit a second time.
 14. An entry that didn't pay stays that way unless a round lists it as late.
 15. A household whose offers were all refunded earns a loss, unless it's been struck out.
+16. No record is made while an offer is open.
 
 ## Other rules
 - Two spellings of an address may differ only in case, spacing, punctuation and Unicode form. Look-alike letters and digits from different scripts don't match.
@@ -37,6 +38,7 @@ None.
 - Late payments take the free items in the order that they're listed. If there are too few, the round is refused, and the message names the first id that's left without one.
 - A stock that has fallen to 0 can be raised again. A change of 0 is accepted, and counts as naming that stock. A change is refused if it takes a stock above 2^56, the most that a release can list.
 - `--print stock` has a row for a stock line of 0 too, with those who chose it and are waiting.
+- Making a record doesn't close a release. If another round follows, such as a refund, the record has to be made again.
 - A past release is one loss for a household that had an eligible entry and no offer but refunded ones, and wasn't struck out. Sitting one out neither adds a loss nor clears one.
 - The draw is refused if an entry's id, a stock line's variant or a past release's number is repeated, or if a past release's number isn't below this one's. A blank seed and a limit of 0 are refused too, and the command refuses a JSON field that it doesn't know, or a repeat of any option but `--past`.
 - Sent results are read and checked last, so a mistake in another file, or a payment that can't be applied, is what's reported.

@@ -639,12 +639,36 @@ spec fn keeps_offer(was: Status, now: Status) -> Bool {
   }
 }
 
-// Returns what later draws need to know of this one. Call it once the last offer has been made.
-pub fn Draw.record(self) -> PastRelease {
-  // An open offer may yet pass to someone whom the record would show as having lost.
-  claim succeeds == every id: Text { not has_open_offer(@line.places, id) }
+// Why there's no record yet. `first` is the id of the first in the drawn order with an open offer.
+pub data OpenOffers { count: Int, first: Text }
 
-  claim result.number == @number and is_record_of(result.results, @line.places, @struck)
+OpenOffers is Shown {
+  fn text(self) -> Text {
+    if @count == 1 { return "1 offer is open, {@first}'s" }
+    "{@count} offers are open, and the first is {@first}'s"
+  }
+}
+
+// Returns what later draws need to know of this one, once no offer is open.
+pub fn Draw.record(self) -> PastRelease fails OpenOffers {
+  // An open offer may yet pass to someone whom the record would show as having lost.
+  claim succeeds == every place in @line.places { place.status is not :offered(_) }
+
+  claim if succeeds {
+    result.number == @number and is_record_of(result.results, @line.places, @struck)
+  }
+
+  claim if fails OpenOffers(open) {
+    open.count == @line.places.count(place => place.status is :offered(_))
+      and @positions.get(open.first) is some(at)
+      and @line.places[at].status is :offered(_)
+      and every earlier in 0..at { @line.places[earlier].status is not :offered(_) }
+  }
+
+  if @line.places.first_where(place => place.status is :offered(_)) is some(first) {
+    count = @line.places.count(place => place.status is :offered(_))
+    fail OpenOffers { count, first: first.entry.id }
+  }
 
   results = @line.places.map(place => PastResult {
     address: place.entry.address,

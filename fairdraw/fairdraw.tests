@@ -332,6 +332,8 @@ test "a draw's record gives more weight next time only to those who never had an
   var (draw, ids) = four_in_line()
   draw.mark_paid(ids[0])
   draw.pass_on([ids[1]])
+  expect draw.record() fails OpenOffers { count: 1, .. }
+  draw.mark_paid(ids[2])
   next = Release { ..release_of([("M", 1)], ids.map(id => entry_of(id, "M"))), number: 11 }
   for row in Draw(next, [draw.record()]).results() {
     expect row.weight == if row.id == ids[3] { 2 } else { 1 }
@@ -345,8 +347,10 @@ test "a loyal customer's weight grows with each miss, up to the cap, and an offe
     entries = [entry_of("loyal", "M"), entry_of("new{number}", "M")]
     release = Release { ..release_of([("M", Size(quantity))], entries), number, recent_releases: 3 }
     draws = List.filled_by(40, seed => Draw(Release { ..release, seed: "{seed}" }, past))
-    draw = draws.first_where(each => each.results()[1].id == "loyal") else panic("it always won")
+    var draw =
+      copy draws.first_where(each => each.results()[1].id == "loyal") else panic("it always won")
     weights.push(draw.results()[1].weight)
+    draw.apply(Round { paid: draw.results()[..quantity].map(row => row.id) })
     past.push(draw.record())
   }
 

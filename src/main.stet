@@ -60,8 +60,14 @@ fn render(draw: Draw, output: Output) -> Text {
   match output {
     :table => results_table(draw.results())
     :json => json.pretty(json.encode(draw.results())) + "\n"
-    :record => json.pretty(json.encode(draw.record())) + "\n"
+    :record => json.pretty(json.encode(final_record(draw))) + "\n"
     :stock => stock_table(draw.stock_counts())
+  }
+}
+
+fn final_record(draw: Draw) -> PastRelease {
+  draw.record() catch open {
+    fail BadInput { message: "it's too early for the record: {open}" }
   }
 }
 
@@ -87,11 +93,11 @@ fn stock_table(counts: [StockCount]) -> Text {
 fn main() -> u8 {
   // By default, a second --payments would replace the first, and its rounds would be lost.
   options = cli.read<Options>("fairdraw", reject_repeats: true) catch e { return cli.report(e) }
-  draw = run_draw(options) catch e {
+  text = render(run_draw(options), options.print) catch e {
     return io.report(2, "fairdraw: {system.unquoted_line(e.message)}")
   }
 
-  io.with_stdout(add => add(render(draw, options.print))) catch e {
+  io.with_stdout(add => add(text)) catch e {
     return io.report(3, "fairdraw: the output is incomplete: {e}")
   }
 

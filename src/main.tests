@@ -82,7 +82,7 @@ test "the JSON has every result, and no address or token" with scenarios {
 
 test "a printed record serves as the next release's past" with scenarios {
   with_example(() => {
-    write_file("record", run_command("release --past past --print record").stdout)
+    write_file("record", run_rounds([all_pay], "--print record").stdout)
     write_file("next", example_release.replace(`"number": 12`, `"number": 13`))
     expect run_command("next --past record --past past").stdout.contains("dee    dee             3")
   })
@@ -91,7 +91,7 @@ test "a printed record serves as the next release's past" with scenarios {
 test "a printed record counts an offer that was passed on, and one that went unpaid"
     with scenarios {
   with_example(() => {
-    write_file("rounds", `[{"paid": ["ann"], "unpaid": ["bo2"]}]`)
+    write_file("rounds", `[{"paid": ["ann"], "unpaid": ["bo2"]}, {"paid": ["cy", "dee"]}]`)
     output = run_command("release --past past --payments rounds --print record").stdout
     record = json.decode_strict<PastRelease>(output)
     expect record.number == 12
@@ -402,8 +402,7 @@ test "a strike withdraws a household's offer, and a rerun can't forget it" with 
       expect run_rounds(rounds, options) == CommandResult { stdout: "{expected}\n" }
     }
 
-    record = json.decode_strict<PastRelease>(run_rounds(rounds, "--print record").stdout)
-    expect record.results.map(past => past.outcome.name).join(" ")
+    expect outcomes_after([rounds[0], `{"paid": ["cy", "ann", "dee"]}`]).join(" ")
       == "offered offered ineligible ineligible offered offered ineligible lost"
 
     printed = run_rounds(rounds, "--print json").stdout
@@ -437,9 +436,7 @@ test "an entry that's struck out gets nothing that its round frees, and earns no
   rounds = [`{"unpaid": ["bo2"], "struck": ["dee"]}`]
   with_example(() => {
     expect results_after(rounds, "dee eli") == ["struck out", "offered M moss"]
-    write_file("record", run_rounds(rounds, "--print record").stdout)
-    change_release((edit release) => release.number = 13)
-    expect run_command("release --past record --past past").stdout.contains("dee             2")
+    expect next_weight([rounds[0], `{"paid": ["cy", "ann", "eli"]}`], "dee") == 2
   })
 }
 
@@ -535,7 +532,10 @@ test "a late payment is shown and counted as paid, and changes nothing else" wit
     expect run_rounds(rounds).stdout
       == run_rounds([two_lapses]).stdout.replace("didn't pay for L rust", "paid for L rust")
     expect stock_after(rounds) == ["M moss 2 0 2 0 1", "L rust 1 1 0 0 0"]
-    expect run_rounds(rounds, "--print record") == run_rounds([two_lapses], "--print record")
+
+    rest_pay = `{"paid": ["cy", "dee"]}`
+    expect run_rounds([two_lapses, ann_is_late, rest_pay], "--print record")
+      == CommandResult { stdout: run_rounds([two_lapses, rest_pay], "--print record").stdout }
   })
 }
 
@@ -722,13 +722,16 @@ test "a refunded entry's household stays at its limit, and shares the loss" with
 }
 
 test "the record is refused until no offer is open" with scenarios {
-  with_example(() => {
+  settled = [two_rounds, `{"paid": ["dee"]}`]
+  with_sent_results(() => {
     expect run_command("release --past past --print record")
       == refusal("it's too early for the record: 3 offers are open, and the first is cy's")
     expect run_rounds([two_rounds], "--print record")
       == refusal("it's too early for the record: 1 offer is open, dee's")
-    expect outcomes_after([two_rounds, `{"paid": ["dee"]}`]).join(" ")
+    expect outcomes_after(settled).join(" ")
       == "offered offered lost lost offered offered ineligible lost"
+    expect run_rounds(settled, "--sent last --print record")
+      == run_rounds(settled, "--print record")
   })
 }
 

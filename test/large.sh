@@ -22,7 +22,12 @@ awk -v n="$entries" 'BEGIN {
   print "]}"
 }' > first.json
 
-"$PROGRAM" first.json --print record > past.json
+# Every winner of the first release pays, so that it has a record.
+"$PROGRAM" first.json > first_results
+awk 'BEGIN { print "[" }
+  $5 == "offered" { printf "%s{\"paid\": [\"%s\"]}\n", n++ ? "," : "", $2 }
+  END { print "]" }' first_results > paid.json
+"$PROGRAM" first.json --payments paid.json --print record > past.json
 sed '1s/"number": 1/"number": 2/' first.json > second.json
 "$PROGRAM" second.json --past past.json > results
 
@@ -37,7 +42,6 @@ expect_rows $((entries / 2)) '$3 == "e0"'
 expect_rows 2000 '$5 == "offered"'
 
 # Those whose household had no offer in the first release now weigh 2, and the rest weigh 1.
-"$PROGRAM" first.json > first_results
 wrong=$(awk 'NR == FNR { if ($5 == "offered") won[$3] = 1; next }
   FNR > 1 && $4 != ($3 in won ? 1 : 2) { n++ } END { print n + 0 }' first_results results)
 [ "$wrong" -eq 0 ] || { echo "$wrong entries have the wrong weight"; exit 1; }

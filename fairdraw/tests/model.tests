@@ -1,7 +1,7 @@
 // Compares whole draws with a slow, plain model that calls none of the library's code.
 import fairdraw {
-  Conflict, Draw, Entry, EntryResult, Outcome, PastRelease, PastResult, Release, Round, Status,
-  Stock, StockChange, StockCount, Variant,
+  Conflict, Draw, Entry, EntryResult, OpenOffers, Outcome, PastRelease, PastResult, Release, Round,
+  Status, Stock, StockChange, StockCount, Variant,
 }
 import random
 import sha256
@@ -482,6 +482,20 @@ fn model_counts(release: Release, rows: [EntryResult]) -> List<StockCount> {
   })
 }
 
+// There's no record while an offer is open, so this takes it from a copy in which they're all paid.
+fn check_record(draw: Draw, rows: [EntryResult], expected: PastRelease) {
+  var settled = copy draw
+  open = rows.filter(row => row.status is :offered(_)).map(row => row.id)
+  if not open.is_empty() {
+    var refusal: OpenOffers? = none
+    _ = draw.record() catch offers { refusal = offers }
+    expect refusal == OpenOffers { count: open.size, first: open[0] }
+    settled.apply(Round { paid: open })
+  }
+
+  expect settled.record() == expected
+}
+
 test "whole rounds are applied or refused as the model says" (world: u32) {
   var rng = random.new(world)
   listed = any_release(edit rng)
@@ -501,7 +515,7 @@ test "whole rounds are applied or refused as the model says" (world: u32) {
     }
 
     expect draw.results() == rows
-    expect draw.record() == model_record(release, rows, struck)
+    check_record(draw, rows, model_record(release, rows, struck))
     expect draw.stock_counts() == model_counts(release, rows)
     sent.push(rows)
     for earlier in sent { draw.check_sent(earlier) }
