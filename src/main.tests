@@ -745,3 +745,56 @@ test "any other refusal comes before that of an early record" with scenarios {
     }
   })
 }
+
+fn unchosen(variant: Str) -> CommandResult {
+  advice = "correct its spelling, or list it as 0 if nobody wants it"
+  refusal("an entry chose what the stock doesn't list, and none chose {variant}: {advice}")
+}
+
+const xl_rust = fairdraw.Stock { size: "XL", color: "rust", quantity: 1 }
+
+test "a mistyped stock line is refused, and the first is named" with scenarios {
+  with_example(() => {
+    change_release((edit release) => release.stock[0].color = "Moss")
+    expect run_command("release --past past") == unchosen("M Moss")
+    change_release((edit release) => release.stock.push(xl_rust))
+    expect run_command("release --past past") == unchosen("XL rust")
+    change_release((edit release) => for edit line in release.stock { line.color = "teal" })
+    expect run_command("release --past past") == unchosen("M teal")
+  })
+}
+
+test "a line that nobody chose is accepted if it's 0, or if every choice is listed" with scenarios {
+  xs_moss = fairdraw.Stock { size: "XS", color: "moss", quantity: 0 }
+  command = "release --past past --print json"
+  with_example(() => {
+    first = CommandResult { stdout: run_command(command).stdout }
+    change_release((edit release) => release.stock.push(fairdraw.Stock { ..xl_rust, quantity: 0 }))
+    expect run_command(command) == first
+    change_release((edit release) => release.stock.extend([xl_rust, xs_moss]))
+    expect run_command(command) == first
+
+    for count in [7, 0] {
+      change_release((edit release) => {
+        release.stock.push(xl_rust)
+        release.entries.truncate(count)  // Flo's entry is the eighth.
+      })
+
+      expect run_command(command).exit_code == 0
+    }
+  })
+}
+
+test "a release's other mistakes are named before a mistyped stock line" with scenarios {
+  mistyped = example_release.replace(`"moss", "quantity"`, `"Moss", "quantity"`)
+  (right, wrong, message) = each(
+    (`"bo3"`, `"bo"`, "two entries have the id bo"),
+    (`"L", "color": "rust", "q`, `"M", "color": "Moss", "q`, "the stock lists M Moss twice"),
+    (`"number": 12`, `"number": 11`, "past release 11 doesn't come before this one"),
+  )
+
+  with_example(() => {
+    write_file("release", mistyped.replace(right, wrong))
+    expect run_command("release --past past") == refusal(message)
+  })
+}
