@@ -195,6 +195,7 @@ spec fn is_valid(release: Release, past: [PastRelease]) -> Bool {
     and release.stock.all_distinct(line => (line.size, line.color))
     and past.all_distinct(earlier => earlier.number)
     and past.all(earlier => earlier.number < release.number)
+    and releases.is_spelled_alike(release.stock, release.entries)
 }
 
 // Entries that share an address or a payment token count against the same household's limit.

@@ -153,3 +153,23 @@ pub fn check_past(past: [PastRelease], number: Int) {
     if not seen.add(release.number) { fail Problem.repeated_release(release.number) }
   }
 }
+
+// Someone chose each thing that's in stock, or else the stock lists all that anyone chose. So no
+// item sits unwanted while a customer asks for it under another spelling.
+pub spec fn is_spelled_alike(stock: [Stock], entries: [Entry]) -> Bool {
+  opaque
+  (every line in stock { line.quantity == 0 or is_chosen(line, entries) })
+    or every entry in entries {
+      every choice in entry.choices { is_listed(choice, stock) }
+    }
+}
+
+spec fn is_chosen(line: Stock, entries: [Entry]) -> Bool {
+  any entry in entries {
+    entry.choices.has(Variant { size: line.size, color: line.color })
+  }
+}
+
+spec fn is_listed(choice: Variant, stock: [Stock]) -> Bool {
+  any line in stock { line.size == choice.size and line.color == choice.color }
+}
