@@ -29,7 +29,7 @@ None.
 - A blank address or token ties nobody together.
 - An ineligible entry still belongs to its household, and has a place in the order.
 - A loss goes to every address and token in the household, so an extra entry can raise a weight in a later release. An ineligible entry shares its household's loss, and a spare address and card keep their losses if they sit out the household's win.
-- A choice that the stock doesn't list is skipped, like one that's sold out.
+- In a release that's accepted, a choice that the stock doesn't list is skipped, like one that's sold out.
 - A household's entries are served one after another, in an order drawn from the seed. So with a limit of 2, it may take two items before the next household has a turn.
 - An entry gets at most one offer, ever, whatever the household limit. It isn't moved up if a better choice is freed later.
 - An item that nobody can take stays unsold.
@@ -41,6 +41,7 @@ None.
 - Making a record doesn't close a release. If another round follows, such as a refund, the record has to be made again.
 - A past release is one loss for a household that had an eligible entry and no offer but refunded ones, and wasn't struck out. Sitting one out neither adds a loss nor clears one.
 - The draw is refused if an entry's id, a stock line's variant or a past release's number is repeated, or if a past release's number isn't below this one's. A blank seed and a limit of 0 are refused too, and the command refuses a JSON field that it doesn't know, or a repeat of any option but `--past`.
+- A stock line that looks mistyped is reported after the release's other mistakes, and the message names the first such line in the release's order.
 - Sent results are read and checked last, so a mistake in another file, or a payment that can't be applied, is what's reported.
 - Only the results are compared with those sent, so a change that leaves them as they were is accepted. That may be a corrected address, a lost write-off of an item that nobody was waiting for, or a lost strike of a household that had no open offer and nobody waiting or at the limit.
 - A `--sent` file that holds `[]` is the results of a release with no entries. It doesn't mean that nothing has been sent yet.

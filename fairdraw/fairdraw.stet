@@ -181,6 +181,7 @@ pub fn Draw.new(release: Release, past: [PastRelease]) -> Draw fails Problem {
   releases.check_past(past, release.number)
   stock = releases.stock_by_variant(release.stock)
   entries = releases.sorted_by_id(release.entries)
+  releases.check_spelling(release.stock, release.entries)
   lottery = Lottery { seed: release.seed, number: release.number }
   places = drawn_places(entries, stock, past, release.recent_releases, lottery)
   var items = Inventory { listed: stock, stock, free: stock }

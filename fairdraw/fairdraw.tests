@@ -293,9 +293,10 @@ test "a round that's refused at its last late payment applies none of its six li
 }
 
 test "the counts keep the release's order, and count a waiting entry once for each choice" {
-  entries = ["a", "b", "c"].map(id => entry_of(id, "M XXL S M"))
+  var entries = ["a", "b", "c"].map(id => entry_of(id, "M XXL S M"))
+  entries.push(Entry { ..entry_of("d", "L"), address: "" })  // Without it, L would look mistyped.
   var draw = Draw(release_of([("S", 0), ("L", 1), ("M", 2)], entries), [])
-  draw.mark_paid(draw.results()[0].id)
+  draw.mark_paid(draw.results().filter(row => row.id != "d")[0].id)
   empty = StockCount { size: "S", color: "red", stock: 0, paid: 0, open: 0, free: 0, waiting: 0 }
   expect draw.stock_counts() == [
     StockCount { ..empty, waiting: 1 },
@@ -358,8 +359,9 @@ test "a loyal customer's weight grows with each miss, up to the cap, and an offe
 }
 
 test "asking for what was never stocked isn't a loss" {
-  record = Draw(release_of([("M", 1)], [entry_of("a", "XXL")]), []).record()
-  expect record.results.map(past => past.outcome) == [:ineligible]
+  var draw = Draw(release_of([("M", 1)], [entry_of("a", "XXL"), entry_of("b", "M")]), [])
+  draw.mark_paid("b")
+  expect draw.record().results.first_where(past => past.address == "a St")?.outcome == :ineligible
 }
 
 test "a parcel locker or a placeholder makes one household, and another spelling doesn't" {

@@ -27,6 +27,7 @@ pub type Problem =
   | repeated_variant(Variant)
   | repeated_release(Int)
   | release_not_past(Int)
+  | unchosen_stock(Variant)  // It may be mistyped, since some entry's choice isn't listed.
 
 // A fault in one entry, which keeps only that entry from an offer.
 pub table Fault     | message: Str {
@@ -46,6 +47,10 @@ Problem is Shown {
       :repeated_variant(variant) => "the stock lists {variant} twice"
       :repeated_release(number) => "past release {number} is given twice"
       :release_not_past(number) => "past release {number} doesn't come before this one"
+      :unchosen_stock(variant) => {
+        advice = "correct its spelling, or list it as 0 if nobody wants it"
+        "an entry chose what the stock doesn't list, and none chose {variant}: {advice}"
+      }
     }
   }
 }
@@ -172,4 +177,24 @@ spec fn is_chosen(line: Stock, entries: [Entry]) -> Bool {
 
 spec fn is_listed(choice: Variant, stock: [Stock]) -> Bool {
   any line in stock { line.size == choice.size and line.color == choice.color }
+}
+
+pub fn check_spelling(stock: [Stock], entries: [Entry]) {
+  claim succeeds == is_spelled_alike(stock, entries)
+
+  var chosen = Set<Variant>()
+  for done, entry in entries {
+    invariant every item: Variant {
+      chosen.has(item) == entries[..done].any(each => each.choices.has(item))
+    }
+
+    chosen.extend(entry.choices)
+  }
+
+  if Set.of(stock.map(line => line.variant())).has_all(chosen) { return }
+  for line in stock {
+    if line.quantity > 0 and not chosen.has(line.variant()) {
+      fail Problem.unchosen_stock(line.variant())
+    }
+  }
 }

@@ -1,7 +1,7 @@
 // Compares whole draws with a slow, plain model that calls none of the library's code.
 import fairdraw {
-  Conflict, Draw, Entry, EntryResult, OpenOffers, Outcome, PastRelease, PastResult, Release, Round,
-  Status, Stock, StockChange, StockCount, Variant,
+  Conflict, Draw, Entry, EntryResult, OpenOffers, Outcome, PastRelease, PastResult, Problem,
+  Release, Round, Status, Stock, StockChange, StockCount, Variant,
 }
 import random
 import sha256
@@ -108,7 +108,7 @@ fn make_offers(edit rows: List<EntryResult>, release: Release) {
   }
 }
 
-// The stock never lists the last of these.
+// The last of these is never in stock.
 const variants: List<Variant> = [
   Variant { size: "M", color: "red" },
   Variant { size: "L", color: "red" },
@@ -140,6 +140,19 @@ fn any_release(edit rng: random.Rng) -> Release {
     household_limit: 1 + rng.below(3),
     recent_releases: rng.below(5),
   }
+}
+
+// If the stock looks mistyped, this expects the refusal, and then lists the last variant as 0.
+fn make_acceptable(edit release: Release) {
+  choices = release.entries.flat_map(entry => entry.choices)
+  listed = release.stock.map(line => Variant { size: line.size, color: line.color })
+  unwanted = listed.filter(item => stocked(release, item) > 0 and not choices.has(item))
+  if unwanted.is_empty() or choices.all(choice => listed.has(choice)) { return }
+
+  var refusal: Problem? = none
+  _ = Draw(release, []) catch problem { refusal = problem }
+  expect refusal == Problem.unchosen_stock(unwanted[0])
+  release.stock.push(Stock { size: variants[3].size, color: variants[3].color, quantity: 0 })
 }
 
 fn any_past(edit rng: random.Rng) -> List<PastRelease> {
@@ -198,6 +211,7 @@ test "a draw of shuffled input matches the model after every round of payments" 
   rng.shuffle(edit release.entries)
   rng.shuffle(edit release.stock)
   rng.shuffle(edit past)
+  make_acceptable(edit release)
   var draw = Draw(release, past)
   expect draw.results() == rows
 
@@ -302,6 +316,7 @@ test "a rerun with a slip in its input is refused just where the model says" (wo
 
     points = model_points(release, past, rounds)
     rng.shuffle(edit release.entries)
+    make_acceptable(edit release)
     var rerun = Draw(release, past)
 
     // The model leaves these out too.
@@ -347,7 +362,8 @@ test "a season of releases matches the model, when each takes the records of tho
       if rng.below(8) == 0 { entry.payment_token = any_name(edit rng) }
     }
 
-    release = Release { ..any_release(edit rng), number, entries }
+    var release = Release { ..any_release(edit rng), number, entries }
+    make_acceptable(edit release)
     var rows = model_order(release, model_past)
     make_offers(edit rows, release)
     var draw = Draw(release, past)
@@ -362,9 +378,11 @@ test "a season of releases matches the model, when each takes the records of tho
 
 test "adding entries to a release raises nobody's weight" (world: u32) {
   var rng = random.new(world)
-  many = any_release(edit rng)
+  var many = any_release(edit rng)
   past = any_past(edit rng)
-  few = Release { ..many, entries: many.entries.filter(_ => rng.below(2) == 0) }
+  var few = Release { ..many, entries: many.entries.filter(_ => rng.below(2) == 0) }
+  make_acceptable(edit many)
+  make_acceptable(edit few)
   weights = Map.of(Draw(many, past).results(), row => (row.id, row.weight))
   for row in Draw(few, past).results() { expect weights[row.id] <= row.weight }
 }
@@ -498,7 +516,8 @@ fn check_record(draw: Draw, rows: [EntryResult], expected: PastRelease) {
 
 test "whole rounds are applied or refused as the model says" (world: u32) {
   var rng = random.new(world)
-  listed = any_release(edit rng)
+  var listed = any_release(edit rng)
+  make_acceptable(edit listed)
   past = any_past(edit rng)
   var draw = Draw(listed, past), rows = model_order(listed, past), release = listed
   make_offers(edit rows, release)
