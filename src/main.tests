@@ -798,3 +798,24 @@ test "a release's other mistakes are named before a mistyped stock line" with sc
     expect run_command("release --past past") == refusal(message)
   })
 }
+
+// Returns the lines of the example's table, with one more entry.
+fn table_with(id: Str) -> List<Text> {
+  entry = fairdraw.Entry { id, address: "1 New Rd", payment_token: "tok_z", choices: [] }
+  change_release((edit release) => release.entries.push(entry))
+  run_command("release --past past").stdout.lines().map(line => "{line}")
+}
+
+test "an id of 80 columns widens the table, and a wider one only its own row" with scenarios {
+  with_example(() => {
+    without = run_command("release --past past").stdout
+    id = "z".repeat(81)
+    lines = table_with(id)
+    expect lines[..8].join("\n") == without.lines()[..8].join("\n")
+    expect lines[8] == "    8  {id}  {id}       1  ineligible: none of its choices was stocked"
+    expect lines[9] == "    9  eli    eli             1  waiting"
+
+    expect table_with("z".repeat(80))[0]
+      == "place  {"entry".pad_end(80)}  {"household".pad_end(80)}  weight  result"
+  })
+}
