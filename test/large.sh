@@ -46,6 +46,12 @@ wrong=$(awk 'NR == FNR { if ($5 == "offered") won[$3] = 1; next }
   FNR > 1 && $4 != ($3 in won ? 1 : 2) { n++ } END { print n + 0 }' first_results results)
 [ "$wrong" -eq 0 ] || { echo "$wrong entries have the wrong weight"; exit 1; }
 
+# One long id adds little more than itself to the table.
+sed "s/\"e$((entries - 1))\"/\"$(printf '%010000d' 0)\"/" first.json > long.json
+"$PROGRAM" long.json > long_results
+[ "$(wc -c < long_results)" -le $(($(wc -c < first_results) + 21000)) ] ||
+  { echo "one long id swamped the table"; exit 1; }
+
 # Every winner fails to pay, each in a round of their own.
 awk 'BEGIN { print "[" }
   $5 == "offered" { printf "%s{\"unpaid\": [\"%s\"]}\n", n++ ? "," : "", $2 }
