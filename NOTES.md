@@ -43,5 +43,5 @@ None.
 - The draw is refused if an entry's id, a stock line's variant or a past release's number is repeated, or if a past release's number isn't below this one's. A blank seed and a limit of 0 are refused too, and the command refuses a JSON field that it doesn't know, or a repeat of any option but `--past`.
 - A stock line that looks mistyped is reported after the release's other mistakes, and the message names the first such line in the release's order.
 - Sent results are read and checked last, so a mistake in another file, or a payment that can't be applied, is what's reported.
-- Only the results are compared with those sent, so a change that leaves them as they were is accepted. That may be a corrected address, a lost write-off of an item that nobody was waiting for, or a lost strike of a household that had no open offer and nobody waiting or at the limit.
+- Only the results are compared with those sent, so a change that leaves them as they were is accepted. That may be a corrected address, a lost write-off of an item that nobody was waiting for, or a lost strike of a household that had no open offer and nobody waiting or at the limit. A late payment could then take that item, and a refund in that household would be recorded as lost.
 - A `--sent` file that holds `[]` is the results of a release with no entries. It doesn't mean that nothing has been sent yet.

@@ -8,9 +8,9 @@ failed=0
 
 # Draws 100,000 entries, and then has each winner fail to pay in a round of their own. In another
 # run, each entry has a round that strikes it out, and refunds and writes off any first offer. In a
-# third, each winner fails to pay, and in the next round pays late for an item that's added. A fourth
-# repeats that, and is sent the results from halfway. It takes a name, the number of sizes, the stock
-# of each, and awk expressions for entry i's home and size.
+# third, each winner fails to pay, and in the next round pays late for an item that's added. A
+# fourth repeats that, and is sent the results from halfway. It takes a name, the number of sizes,
+# the stock of each, and awk expressions for entry i's home and size.
 check() {
   awk -v sizes="$2" -v quantity="$3" 'BEGIN {
     printf "{\"number\": 1, \"seed\": \"rounds\", \"stock\": ["
