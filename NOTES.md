@@ -11,15 +11,11 @@ None.
 5. The same seed gives the same winners, however the entries are ordered.
 6. Nobody is skipped: once a round's late payments have theirs, each free item goes to the first in the drawn order who can take it, and none stays free while there is one.
 7. Every entry gets exactly one result.
-8. A run that accepts the sent results never takes back or changes an offer or a payment that they show, except by a refund or a strike in its payments.
-9. Sent results are accepted exactly when this release, past and payments gave them, at the start or after some round, however the entries are ordered.
-10. A household that's been struck out never gets another offer in that release, and never earns a loss from it.
-11. No offer is withdrawn unless its household was struck out, and no payment is undone unless it was refunded.
-12. A round that's refused leaves the draw as it was.
-13. A late payment is for just what the entry was offered, and doesn't use up the household limit a second time.
-14. An entry that didn't pay stays that way unless a round lists it as late.
-15. A household whose offers were all refunded earns a loss, unless it's been struck out.
-16. No record is made while an offer is open.
+8. No offer is withdrawn unless its household was struck out, and no payment is undone unless it was refunded. A run that accepts the sent results keeps the offers and payments in them to that rule, and changes none to another size or color: it accepts them exactly when this release, past and payments gave them, at the start or after some round, however the entries are ordered.
+9. A household that's been struck out never gets another offer in that release, and never earns a loss from it. Any other household whose offers were all refunded earns one.
+10. A round that's refused leaves the draw as it was.
+11. An entry that didn't pay stays that way unless a round lists it as late. It then has paid for just what it was offered, which doesn't use up the household limit a second time.
+12. No record is made while an offer is open.
 
 ## Other rules
 - Two spellings of an address may differ only in case, spacing, punctuation and Unicode form. Look-alike letters and digits from different scripts don't match.
