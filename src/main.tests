@@ -868,3 +868,135 @@ test "each row is laid out as if no other had a name that's wider than 80 column
     expect line == unicode.format_table(rows, [:right, :left, :left, :right]).lines()[place]
   }
 }
+
+// Returns each entry's id, weight and result, in the drawn order.
+fn first_offers() -> List<Text> {
+  results = json.decode_strict<List<EntryResult>>(run_rounds([], "--print json").stdout)
+  results.map(row => "{row.id} {row.weight} {row.status}")
+}
+
+test "with a limit of 2, a household takes two items before the next has a turn" with scenarios {
+  with_example(() => {
+    change_release((edit release) => release.household_limit = 2)
+    expect first_offers() == [
+      "cy 1 offered M moss",
+      "bo2 1 offered M moss",
+      "bo 1 offered L rust",
+      "bo3 1 at the household limit",
+      "ann 2 waiting",
+      "dee 2 waiting",
+      "flo 1 ineligible: none of its choices was stocked",
+      "eli 1 waiting",
+    ]
+
+    expect stock_after([]) == ["M moss 2 0 2 0 3", "L rust 1 0 1 0 2"]
+  })
+}
+
+test "if no past release counts, every weight is 1" with scenarios {
+  with_example(() => {
+    change_release((edit release) => release.recent_releases = 0)
+    expect first_offers() == [
+      "cy 1 offered M moss",
+      "bo2 1 offered M moss",
+      "bo 1 at the household limit",
+      "bo3 1 at the household limit",
+      "flo 1 ineligible: none of its choices was stocked",
+      "ann 1 offered L rust",
+      "eli 1 waiting",
+      "dee 1 waiting",
+    ]
+  })
+}
+
+test "an entry with a blank address or token keeps its place, and is ineligible" with scenarios {
+  with_example(() => {
+    change_release(
+      (edit release) => for edit entry in release.entries {
+        if entry.id == "cy" { entry.payment_token = " " }
+        if entry.id == "eli" { (entry.address, entry.payment_token) = ("--", "") }
+      }
+    )
+
+    expect first_offers() == [
+      "cy 1 ineligible: no payment token",
+      "bo2 1 offered M moss",
+      "bo 1 at the household limit",
+      "bo3 1 at the household limit",
+      "ann 2 offered M moss",
+      "dee 2 offered L rust",
+      "flo 1 ineligible: none of its choices was stocked",
+      "eli 1 ineligible: no address",
+    ]
+  })
+}
+
+test "a release with no entries has empty results and an empty record" with scenarios {
+  heading = CommandResult { stdout: "place  entry  household  weight  result\n" }
+  with_example(() => {
+    change_release((edit release) => release.entries.clear())
+    expect run_command("release --past past") == heading
+    expect run_command("release --past past --print json") == CommandResult { stdout: "[]\n" }
+    expect json.decode_strict<PastRelease>(run_command("release --past past --print record").stdout)
+      == PastRelease { number: 12, results: [] }
+    expect stock_after([]) == ["M moss 2 0 0 2 0", "L rust 1 0 0 1 0"]
+
+    write_file("sent", "[]")
+    expect run_command("release --past past --sent sent") == heading
+  })
+}
+
+test "a record doesn't close a release, so a later round changes it" with scenarios {
+  refund = `{"refunded": ["cy"]}`
+  with_example(() => {
+    // Cy is first in the order, and dee is sixth.
+    expect outcomes_after([all_pay]).join(" ")
+      == "offered offered lost lost offered lost ineligible lost"
+    expect run_rounds([all_pay, refund], "--print record")
+      == refusal("it's too early for the record: 1 offer is open, dee's")
+    expect outcomes_after([all_pay, refund, `{"paid": ["dee"]}`]).join(" ")
+      == "lost offered lost lost offered offered ineligible lost"
+  })
+}
+
+test "a changed address and token are accepted if they change no result" with scenarios {
+  with_sent_results(() => {
+    before = run_command("release --past past").stdout
+    change_release(
+      (edit release) => for edit entry in release.entries {
+        if entry.id == "cy" {
+          (entry.address, entry.payment_token) = ("9 New St, Bath", "tok_c9")
+        }
+      }
+    )
+
+    expect run_command("release --past past --sent first") == CommandResult { stdout: before }
+  })
+}
+
+test "a lost write-off is accepted if it changed no result, so a late payment can take the item"
+    with scenarios {
+  write_off = `{"stock": [{"size": "L", "color": "rust", "change": -1}]}`
+  with_example(() => {
+    write_file("sent", run_rounds([two_lapses, write_off], "--print json").stdout)
+    run = run_rounds([two_lapses, ann_is_late], "--sent sent")
+    expect run.exit_code == 0 and run.stdout.contains("ann             2  paid for L rust")
+  })
+}
+
+test "a round's mistakes are named in the order of its lists, and before the sent results are read"
+    with scenarios {
+  last_two = `"late": ["eli"], "stock": [{"size": "XS", "color": "moss", "change": 1}]`
+  (others, message) = each(
+    (`, "struck": ["zed"], "refunded": ["cy"]`, "entry cy has no payment to refund"),
+    (`, "struck": ["zed"]`, "no entry has the id zed"),
+    ("", "the release didn't stock any XS moss"),
+  )
+
+  with_example(() => {
+    for options in ["", "--sent nowhere"] {
+      expect run_rounds(["\{{last_two}{others}}"], options)
+        == refusal("payments, round 1: {message}")
+    }
+  })
+}
