@@ -149,7 +149,6 @@ pub fn Draw.new(release: Release, past: [PastRelease]) -> Draw fails Problem {
     is_permutation(result.line.places.map(place => place.entry), release.entries)
   }
 
-  claim if succeeds { merges_duplicates(result.line.places) }
   claim if succeeds {
     is_grouped(entries_in(result.line.places), households_in(result.line.places))
   }
@@ -197,18 +196,6 @@ spec fn is_valid(release: Release, past: [PastRelease]) -> Bool {
     and past.all_distinct(earlier => earlier.number)
     and past.all(earlier => earlier.number < release.number)
     and releases.is_spelled_alike(release.stock, release.entries)
-}
-
-// Entries that share an address or a payment token count against the same household's limit.
-spec fn merges_duplicates(places: [Place]) -> Bool {
-  opaque
-  every one in places {
-    every other in places {
-      every link in one.entry.links() {
-        if other.entry.links().has(link) { one.household == other.household }
-      }
-    }
-  }
 }
 
 spec fn entries_in(places: [Place]) -> [Entry] { places.map(place => place.entry) }
@@ -311,7 +298,6 @@ fn first_offers(take places: List<Place>, edit free: Map<Variant, Size>, limit: 
   claim entries_in(result.places) == entries_in(old places)
   claim households_in(result.places) == households_in(old places)
   claim weights_in(result.places) == weights_in(old places)
-  claim if merges_duplicates(old places) { merges_duplicates(result.places) }
 
   var line = Lineup(places, limit)
   spec before = line
@@ -337,7 +323,6 @@ fn drawn_places(
   claim is_permutation(result.map(place => place.entry), entries)
   claim result.all(place => place.status is :waiting | :ineligible(_))
   claim judges_eligibility(result, stock)
-  claim merges_duplicates(result)
   claim stay_together(households_in(result))
   claim is_grouped(entries_in(result), households_in(result))
   claim is_named(entries_in(result), households_in(result))

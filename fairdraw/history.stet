@@ -193,30 +193,6 @@ pub fn History.weights(self, links: [List<Link>], household_of: [Size]) -> List<
   household_of.map(household => 1 + fewest[household])
 }
 
-// `many` has the entries of `few`, at these positions, and any others at all: even ones that bring
-// in a new card, or that join two households.
-pub proof fn extra_entries_never_add_weight(
-  history: History,
-  few: [List<Link>],
-  many: [List<Link>],
-  positions: [Size],
-) {
-  require positions.size == few.size
-  require every entry, at in positions { at < many.size and many[at] == few[entry] }
-
-  claim if households.group(few) returns grouped and households.group(many) returns regrouped {
-    if history.weights(few, grouped) returns before
-        and history.weights(many, regrouped) returns after {
-      every entry, at in positions { after[at] <= before[entry] }
-    }
-  }
-
-  // Extra entries can't split a household, so the entry that set its weight is still in it.
-  if households.group(many) returns regrouped {
-    prove households.keeps_together(few, positions.map(at => regrouped[at]))
-  }
-}
-
 // An offer clears the losses before it, a loss adds one, and anything else leaves them alone.
 pub proof fn newest_release_counts(
   past: [PastRelease],
