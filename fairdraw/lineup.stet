@@ -62,6 +62,8 @@ pub spec fn offers_to(places: [Place], household: Text) -> Int {
 }
 
 pub spec fn households_in(places: [Place]) -> [Text] { places.map(place => place.household) }
+pub spec fn entries_in(places: [Place]) -> [Entry] { places.map(place => place.entry) }
+pub spec fn weights_in(places: [Place]) -> [Int] { places.map(place => place.weight) }
 
 // No stranger comes between two entries of one household.
 pub spec fn stay_together(names: [Text]) -> Bool {

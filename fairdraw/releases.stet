@@ -88,6 +88,14 @@ internal spec fn Entry.has_fault(self, fault: Fault, stock: Map<Variant, Size>) 
   }
 }
 
+pub spec fn is_valid(release: Release, past: [PastRelease]) -> Bool {
+  release.entries.all_distinct(entry => entry.id)
+    and release.stock.all_distinct(line => (line.size, line.color))
+    and past.all_distinct(earlier => earlier.number)
+    and past.all(earlier => earlier.number < release.number)
+    and is_spelled_alike(release.stock, release.entries)
+}
+
 pub fn quantity_of(items: Map<Variant, Size>, variant: Variant) -> Size {
   items.get(variant) else 0
 }

@@ -1,31 +1,6 @@
 // Lemmas that carry what's known of each step over to a whole draw.
 part of fairdraw
 
-proof fn order_changes_no_weight(
-  entries: [Entry],
-  weights: [Int],
-  order: [Int],
-  past: [PastRelease],
-  count: Int,
-) {
-  require entries.size <= 1 << 48
-  require is_permutation(order, range_list(0, entries.size))
-  require is_weighted(entries, weights, past, count)
-  claim is_weighted(order.map(at => entries[at]), order.map(at => weights[at]), past, count)
-
-  links = links_in(entries)
-  moved = links_in(order.map(at => entries[at]))
-  prove moved == order.map(at => links[at])
-  households.order_changes_no_tie(links, order)
-  prove every a in 0..order.size {
-    every b in 0..links.size {
-      if are_tied(links, order[a], b) {
-        order.find(b) is some(at) and are_tied(moved, a, at) and moved[at] == links[b]
-      }
-    }
-  }
-}
-
 proof fn weights_only_fall(few: List<Place>, many: List<Place>, past: [PastRelease], count: Int) {
   require few.size <= 1 << 48
   require is_weighted(entries_in(few), weights_in(few), past, count)
@@ -38,8 +13,8 @@ proof fn weights_only_fall(few: List<Place>, many: List<Place>, past: [PastRelea
   // Extra entries can't split a household, so the entry that set its weight is still in it.
   positions = entries_in(few).map(entry => entries_in(many).find(entry) else 0)
   households.extra_entries_break_no_tie(
-    links_in(entries_in(few)),
-    links_in(entries_in(many)),
+    drawing.links_in(entries_in(few)),
+    drawing.links_in(entries_in(many)),
     positions,
   )
 }
@@ -54,7 +29,7 @@ proof fn record_speaks_for_households(
   require is_grouped(entries_in(places), households_in(places))
   require is_record_of(results, places, struck)
 
-  spec links = links_in(entries_in(places))
+  spec links = drawing.links_in(entries_in(places))
   claim every outcome: Outcome {
     history.had(results, links[at], outcome)
       == (not links[at].is_empty() and any mate, place in places {
