@@ -19,6 +19,7 @@ import ./lineup {
   Lineup, Place, entries_in, held, households_in, is_indexed, stay_together, weights_in,
 }
 import ./order { Lottery }
+import ./records { clears_losses, is_record_of }
 import ./releases { is_valid, quantity_of }
 import ./reruns { results_at }
 import ./rounds { Plan, has_open_offer }
@@ -35,6 +36,7 @@ pub type Status = lineup.Status
 pub type PastRelease = history.PastRelease
 pub type PastResult = history.PastResult
 pub type Outcome = history.Outcome
+pub type OpenOffers = records.OpenOffers
 pub type Conflict = reruns.Conflict
 pub type Round = rounds.Round
 pub type StockChange = rounds.StockChange
@@ -455,19 +457,8 @@ spec fn keeps_offer(was: Status, now: Status) -> Bool {
   }
 }
 
-// Why there's no record yet. `first` is the id of the first in the drawn order with an open offer.
-pub data OpenOffers { count: Int, first: Text }
-
-OpenOffers is Shown {
-  fn text(self) -> Text {
-    if @count == 1 { return "1 offer is open, {@first}'s" }
-    "{@count} offers are open, and the first is {@first}'s"
-  }
-}
-
 // Returns what later draws need to know of this one, once no offer is open.
 pub fn Draw.record(self) -> PastRelease fails OpenOffers {
-  // An open offer may yet pass to someone whom the record would show as having lost.
   claim succeeds == every place in @line.places { place.status is not :offered(_) }
 
   claim if succeeds {
@@ -481,39 +472,6 @@ pub fn Draw.record(self) -> PastRelease fails OpenOffers {
       and every earlier in 0..at { @line.places[earlier].status is not :offered(_) }
   }
 
-  if @line.places.first_where(place => place.status is :offered(_)) is some(first) {
-    count = @line.places.count(place => place.status is :offered(_))
-    fail OpenOffers { count, first: first.entry.id }
-  }
-
-  results = @line.places.map(place => PastResult {
-    address: place.entry.address,
-    payment_token: place.entry.payment_token,
-    outcome: outcome_of(place, @struck),
-  })
-
-  PastRelease { number: @number, results }
-}
-
-spec fn is_record_of(results: [PastResult], places: [Place], struck: Set<Text>) -> Bool {
-  results.size == places.size and every at, place in places {
-    results[at].address == place.entry.address
-      and results[at].payment_token == place.entry.payment_token
-      and (results[at].outcome is :offered) == clears_losses(place, struck)
-      and (results[at].outcome is :ineligible) == (place.status is :ineligible(_) | :struck_out)
-  }
-}
-
-spec fn clears_losses(place: Place, struck: Set<Text>) -> Bool {
-  place.status.had_offer() and (place.status is not :refunded(_) or struck.has(place.household))
-}
-
-fn outcome_of(place: Place, struck: Set<Text>) -> Outcome {
-  match place.status {
-    :ineligible(_) | :struck_out => :ineligible
-    :waiting | :at_household_limit => :lost
-    // The draw can't know why the shop refunded, so only a strike puts it down to the customer.
-    :refunded(_) if not struck.has(place.household) => :lost
-    :offered(_) | :paid(_) | :unpaid(_) | :refunded(_) | :withdrawn(_) => :offered
-  }
+  records.check_no_offer_is_open(@line.places)
+  PastRelease { number: @number, results: records.past_results(@line.places, @struck) }
 }
