@@ -9,19 +9,19 @@ must only panic explicitly
 
 part theorems, proofs/fairdraw
 
-import json { Json }
 import ./drawing { is_grouped, is_weighted }
 import ./history { recent_losses }
 import ./households { are_tied }
 import ./inventory { Inventory }
 import ./journal { Time }
 import ./lineup {
-  Lineup, Place, entries_in, held, households_in, is_indexed, stay_together, weights_in,
+  Lineup, Place, entries_in, held, households_in, is_indexed, keeps_promises, results_at,
+  stay_together, weights_in,
 }
 import ./order { Lottery }
 import ./records { clears_losses, is_record_of }
 import ./releases { is_valid, quantity_of }
-import ./reruns { results_at }
+import ./reruns
 import ./rounds { Plan, has_open_offer }
 
 pub type Release = releases.Release
@@ -33,6 +33,7 @@ pub type Seed = releases.Seed
 pub type Problem = releases.Problem
 pub type Fault = releases.Fault
 pub type Status = lineup.Status
+pub type EntryResult = lineup.EntryResult
 pub type PastRelease = history.PastRelease
 pub type PastResult = history.PastResult
 pub type Outcome = history.Outcome
@@ -42,9 +43,6 @@ pub type Round = rounds.Round
 pub type StockChange = rounds.StockChange
 pub type Refusal = rounds.Refusal
 pub type StockCount = inventory.StockCount
-
-// A household is named by the lowest of its entries' ids.
-pub data EntryResult is Json { id: Text, household: Text, weight: Int, status: Status }
 
 pub type Draw {
   number: Int,
@@ -105,28 +103,6 @@ pub type Draw {
 spec fn keeps_results(before: Draw, after: Draw) -> Bool {
   after.points.size >= before.points.size and every point, time in before.points {
     after.points[point] == time and results_at(after.line, time) == results_at(before.line, time)
-  }
-}
-
-spec fn keeps_promises(before: Lineup, after: Lineup) -> Bool {
-  after.limit == before.limit
-    and after.places.size == before.places.size
-    and every at, was in before.places {
-      after.places[at].entry == was.entry
-        and after.places[at].household == was.household
-        and after.places[at].weight == was.weight
-        and can_become(was.status, after.places[at].status)
-    }
-}
-
-// An offer that has ended has to stay on the books, since the household limit counts it.
-spec fn can_become(was: Status, now: Status) -> Bool {
-  match was {
-    :waiting => now is :waiting | :offered(_) | :struck_out
-    :offered(variant) => now.offer() == variant
-    :paid(variant) => now == was or now == :refunded(variant)
-    :unpaid(variant) => now == was or now == :paid(variant) or now == :refunded(variant)
-    else => now == was
   }
 }
 
@@ -282,7 +258,7 @@ pub fn Draw.apply(edit self, round: Round) fails Refusal {
   @line.settle(plan.statuses)
   @struck.add_all(plan.struck)
   @line.hand_out(edit @items.free, recount.keys())
-  proof a_round_never_goes_back(old @line, @line, @points)
+  proof reruns.a_round_never_goes_back(old @line, @line, @points)
   @points.push(@line.journal.now())
 }
 
@@ -434,27 +410,12 @@ pub fn Draw.check_sent(self, sent: [EntryResult]) fails Conflict {
   // Whoever was told of an offer still has that one, and only a refund follows a payment.
   claim if succeeds {
     every was in sent {
-      @positions.get(was.id) is some(at) and keeps_offer(was.status, @line.places[at].status)
+      @positions.get(was.id) is some(at) and reruns.keeps_offer(was.status, @line.places[at].status)
     }
   }
 
   if reruns.first_conflict(sent, @results()) is some(conflict) { fail conflict }
   if reruns.first_difference(sent, @line, @points) is some(conflict) { fail conflict }
-}
-
-spec fn keeps_offer(was: Status, now: Status) -> Bool {
-  match was {
-    :offered(variant) => now is :offered(item)
-        | :paid(item)
-        | :unpaid(item)
-        | :refunded(item)
-        | :withdrawn(item)
-      and item == variant
-    :paid(variant) => now == was or now == :refunded(variant)
-    :unpaid(variant) => now == was or now == :paid(variant) or now == :refunded(variant)
-    :refunded(_) | :withdrawn(_) | :struck_out => now == was
-    :waiting | :at_household_limit | :ineligible(_) => true
-  }
 }
 
 // Returns what later draws need to know of this one, once no offer is open.

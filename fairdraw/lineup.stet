@@ -35,6 +35,9 @@ Status is Shown {
 // A household is named by the id of one of its entries.
 pub data Place { entry: Entry, household: Text, weight: Int, status: Status }
 
+// A household is named by the lowest of its entries' ids.
+pub data EntryResult is Json { id: Text, household: Text, weight: Int, status: Status }
+
 // Returns what the entry was offered, whatever became of that offer.
 pub fn Status.offer(self) -> Variant? {
   match self {
@@ -183,6 +186,24 @@ pub fn Lineup.shown_at(self, at: Size, time: Time) -> Status {
   if had_room { :waiting } else { :at_household_limit }
 }
 
+pub spec fn results_at(line: Lineup, time: Time) -> [EntryResult] {
+  opaque
+
+  claim result.size == line.places.size
+  claim every at, place in line.places {
+    result[at].id == place.entry.id
+      and result[at].household == place.household
+      and result[at].weight == place.weight
+      and result[at].status == line.shown_at(at, time)
+  }
+
+  range_list(0, line.places.size).map(at => {
+    place = line.places[at]
+    status = line.shown_at(at, time)
+    EntryResult { id: place.entry.id, household: place.household, weight: place.weight, status }
+  })
+}
+
 // Whatever has changed since, each earlier time still shows what it did.
 pub spec fn remembers(before: Lineup, after: Lineup) -> Bool {
   opaque
@@ -193,6 +214,28 @@ pub spec fn remembers(before: Lineup, after: Lineup) -> Bool {
         after.shown_at(at, time) == before.shown_at(at, time)
       }
     }
+}
+
+pub spec fn keeps_promises(before: Lineup, after: Lineup) -> Bool {
+  after.limit == before.limit
+    and after.places.size == before.places.size
+    and every at, was in before.places {
+      after.places[at].entry == was.entry
+        and after.places[at].household == was.household
+        and after.places[at].weight == was.weight
+        and can_become(was.status, after.places[at].status)
+    }
+}
+
+// An offer that has ended has to stay on the books, since the household limit counts it.
+spec fn can_become(was: Status, now: Status) -> Bool {
+  match was {
+    :waiting => now is :waiting | :offered(_) | :struck_out
+    :offered(variant) => now.offer() == variant
+    :paid(variant) => now == was or now == :refunded(variant)
+    :unpaid(variant) => now == was or now == :paid(variant) or now == :refunded(variant)
+    else => now == was
+  }
 }
 
 // The entry at this place would be offered the variant, if one were free.

@@ -1,7 +1,8 @@
 // Whether a draw ever gave the results that the shop has already acted on.
-import ./fairdraw { EntryResult }
+part proofs/reruns
+
 import ./journal { Time }
-import ./lineup { Lineup, Status }
+import ./lineup { EntryResult, Lineup, Status, keeps_promises, results_at }
 
 // A place where the draw disagrees with the results that were sent. `Draw.check_sent` says which.
 pub data Conflict {
@@ -92,22 +93,19 @@ fn can_become(was: Status, now: Status) -> Bool {
   }
 }
 
-pub spec fn results_at(line: Lineup, time: Time) -> [EntryResult] {
-  opaque
-
-  claim result.size == line.places.size
-  claim every at, place in line.places {
-    result[at].id == place.entry.id
-      and result[at].household == place.household
-      and result[at].weight == place.weight
-      and result[at].status == line.shown_at(at, time)
+pub spec fn keeps_offer(was: Status, now: Status) -> Bool {
+  match was {
+    :offered(variant) => now is :offered(item)
+        | :paid(item)
+        | :unpaid(item)
+        | :refunded(item)
+        | :withdrawn(item)
+      and item == variant
+    :paid(variant) => now == was or now == :refunded(variant)
+    :unpaid(variant) => now == was or now == :paid(variant) or now == :refunded(variant)
+    :refunded(_) | :withdrawn(_) | :struck_out => now == was
+    :waiting | :at_household_limit | :ineligible(_) => true
   }
-
-  range_list(0, line.places.size).map(at => {
-    place = line.places[at]
-    status = line.shown_at(at, time)
-    EntryResult { id: place.entry.id, household: place.household, weight: place.weight, status }
-  })
 }
 
 // The results at each of these times follow from those at the times before it.

@@ -1,4 +1,4 @@
-// Lemmas that carry what's known of each step over to a whole draw.
+// The lemmas that theorems.stet uses.
 part of fairdraw
 
 proof fn weights_only_fall(few: List<Place>, many: List<Place>, past: [PastRelease], count: Int) {
@@ -52,42 +52,4 @@ proof fn record_speaks_for_households(
       }
     }
   }
-}
-
-proof fn a_round_never_goes_back(before: Lineup, after: Lineup, points: [Time]) {
-  require keeps_promises(before, after) and lineup.remembers(before, after)
-  require points.last() == before.journal.now()
-  require every time in points { time <= before.journal.now() }
-  require reruns.never_goes_back(before, points)
-  claim after.journal.now() >= before.journal.now()
-  claim every time in points { results_at(after, time) == results_at(before, time) }
-  claim reruns.never_goes_back(after, points + [after.journal.now()])
-
-  prove every time in points { results_at(after, time) == results_at(before, time) }
-
-  was = results_at(before, before.journal.now())
-  now = results_at(after, after.journal.now())
-  later_results_follow(before, after)
-  prove reruns.follows(now, now)
-  prove every time in points { reruns.follows(results_at(after, time), now) } by {
-    following_carries_over(results_at(before, time), was, now)
-  }
-}
-
-proof fn later_results_follow(before: Lineup, after: Lineup) {
-  require keeps_promises(before, after)
-  claim reruns.follows(
-    results_at(before, before.journal.now()),
-    results_at(after, after.journal.now()),
-  )
-
-  // A household that's at its limit stays there.
-  prove every household: Text {
-    lineup.offers_to(after.places, household) >= lineup.offers_to(before.places, household)
-  }
-}
-
-proof fn following_carries_over(first: [EntryResult], next: [EntryResult], last: [EntryResult]) {
-  require reruns.follows(first, next) and reruns.follows(next, last)
-  claim reruns.follows(first, last)
 }
