@@ -19,10 +19,11 @@ import ./lineup {
   stay_together, weights_in,
 }
 import ./order { Lottery }
+import ./planning { Plan }
 import ./records { clears_losses, is_record_of }
 import ./releases { is_valid, quantity_of }
 import ./reruns
-import ./rounds { Plan, has_open_offer }
+import ./rounds { has_open_offer }
 
 pub type Release = releases.Release
 pub type Stock = releases.Stock
