@@ -178,24 +178,19 @@ pub fn Draw.new(release: Release, past: [PastRelease]) -> Draw fails Problem {
   Draw { number: release.number, items, line, positions, points }
 }
 
-// Applies a round's news, and then offers all the free items down the drawn order together.
+// Applies a round's six lists, and then offers all the free items down the drawn order together.
 pub fn Draw.apply(edit self, round: Round) fails Refusal {
-  spec told = rounds.after_news(round, old @line.places)
-  spec honored = rounds.after_late(round.late, told)
+  spec before_offers = rounds.after_all_lists(round, old @line.places)
 
   claim never panics
   claim terminates
-  claim succeeds
-    == (rounds.has_sound_ids(round, old @line.places)
-      and can_change(round.stock, old @items, told)
-      and (every id in round.late { rounds.can_pay_late(id, round, told, old @struck) })
-      and has_enough(round.stock, old @items, honored))
+  claim succeeds == rounds.is_allowed(round, old @line.places, old @struck, old @items)
   claim if fails { identical(self, old self) }
   claim if succeeds { @points.size == (old @points).size + 1 }
 
-  // Apart from the news, the only change is that some who were waiting get offers.
+  // Apart from what the lists say, the only change is that some who were waiting get offers.
   claim if succeeds {
-    every at, was in honored {
+    every at, was in before_offers {
       @line.places[at] == was or (was.status is :waiting and @line.places[at].status is :offered(_))
     }
   }
@@ -210,7 +205,8 @@ pub fn Draw.apply(edit self, round: Round) fails Refusal {
   claim if succeeds {
     every household: Text {
       @struck.has(household)
-        == ((old @struck).has(household) or rounds.names(round.struck, household, old @line.places))
+        == ((old @struck).has(household)
+          or rounds.lists_household(round.struck, household, old @line.places))
     }
   }
 
@@ -247,10 +243,11 @@ pub fn Draw.apply(edit self, round: Round) fails Refusal {
   }
 
   // Payments alone bring no new offer.
-  claim if succeeds and round == (Round { paid: round.paid }) { @line.places == told }
+  claim if succeeds and round == (Round { paid: round.paid }) { @line.places == before_offers }
 
   var plan = Plan(round, @line.places, @positions, @struck)
-  prove lineup.settled(@line.places, plan.statuses) == told
+  prove lineup.settled(@line.places, plan.statuses)
+    == rounds.after_first_four_lists(round, @line.places)
   var recount = @items.recount(plan.freed(), round.stock)
   plan.pay_late(round, @line.places, @positions, @struck, @items, edit recount)
 
@@ -261,22 +258,6 @@ pub fn Draw.apply(edit self, round: Round) fails Refusal {
   @line.hand_out(edit @items.free, recount.keys())
   proof reruns.a_round_never_goes_back(old @line, @line, @points)
   @points.push(@line.journal.now())
-}
-
-// Each change is to a different variant that the release stocked, and leaves enough for its offers.
-spec fn can_change(changes: [StockChange], items: Inventory, places: [Place]) -> Bool {
-  changes.all_distinct(line => (line.size, line.color)) and every line in changes {
-    variant = Variant { size: line.size, color: line.color }
-    quantity_of(items.listed, variant) > 0
-      and held(places, variant) <= quantity_of(items.stock, variant) + line.change <= 1 << 56
-  }
-}
-
-spec fn has_enough(changes: [StockChange], items: Inventory, places: [Place]) -> Bool {
-  every variant: Variant {
-    held(places, variant)
-      <= quantity_of(items.stock, variant) + inventory.change_to(changes, variant)
-  }
 }
 
 // Records that an entry has paid for its open offer.

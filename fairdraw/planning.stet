@@ -3,8 +3,8 @@ import ./inventory { Inventory, Recount }
 import ./lineup { Place, Status, held, households_in, is_indexed, stay_together }
 import ./releases { Variant, quantity_of }
 import ./rounds {
-  Refusal, Round, after_late, can_lapse, can_pay, can_pay_late, can_refund, has_sound_ids,
-  is_entered, names, status_after,
+  Refusal, Round, after_late, can_lapse, can_pay, can_pay_late, can_refund, is_entered,
+  lists_household, status_after,
 }
 
 // What a round would do to the entries. It's worked out beside the draw, so that a round can be
@@ -35,7 +35,11 @@ pub fn Plan.new(
   struck_before: Set<Text>,
 ) -> Plan {
   proved require is_indexed(places, positions) and stay_together(households_in(places))
-  claim succeeds == has_sound_ids(round, places)
+  claim succeeds
+    == (can_pay(round.paid, places)
+      and (every id in round.unpaid { can_lapse(id, round.paid, places) })
+      and (every id in round.refunded { can_refund(id, round.paid, places) })
+      and every id in round.struck { is_entered(id, places) })
   claim if succeeds {
     result.covers(places, round.paid, round.unpaid, round.refunded)
   }
@@ -52,7 +56,8 @@ pub fn Plan.new(
 
 pub spec fn Plan.strikes(self, ids: [Text], places: [Place], struck_before: Set<Text>) -> Bool {
   every household: Text {
-    @struck.has(household) == (names(ids, household, places) and not struck_before.has(household))
+    @struck.has(household)
+      == (lists_household(ids, household, places) and not struck_before.has(household))
   }
 }
 
@@ -187,24 +192,24 @@ pub fn Plan.pay_late(
 ) {
   proved require is_indexed(places, positions) and lineup.keeps_offers(places, @statuses)
   proved require @strikes(round.struck, places, struck_before)
-  spec told = lineup.settled(places, old @statuses)
-  spec honored = after_late(round.late, told)
+  spec before_late = lineup.settled(places, old @statuses)
+  spec before_offers = after_late(round.late, before_late)
   spec counted = old recount
 
   claim succeeds
-    == ((every id in round.late { can_pay_late(id, round, told, struck_before) })
+    == ((every id in round.late { can_pay_late(id, round, before_late, struck_before) })
       and every item: Variant {
-        held(honored, item) <= held(told, item) + items.free_after(counted, item)
+        held(before_offers, item) <= held(before_late, item) + items.free_after(counted, item)
       })
 
   claim if succeeds {
-    lineup.keeps_offers(places, @statuses) and lineup.settled(places, @statuses) == honored
+    lineup.keeps_offers(places, @statuses) and lineup.settled(places, @statuses) == before_offers
   }
 
   claim if succeeds {
     every item: Variant {
-      held(honored, item) + items.free_after(recount, item)
-        == held(told, item) + items.free_after(counted, item)
+      held(before_offers, item) + items.free_after(recount, item)
+        == held(before_late, item) + items.free_after(counted, item)
     }
   }
 
@@ -213,19 +218,22 @@ pub fn Plan.pay_late(
   var seen = Set<Size>()
   for done, id in round.late {
     invariant lineup.keeps_offers(places, @statuses)
-    invariant every each in round.late[..done] { can_pay_late(each, round, told, struck_before) }
+    invariant every each in round.late[..done] {
+      can_pay_late(each, round, before_late, struck_before)
+    }
+
     invariant every each, place in places {
       seen.has(each) == round.late[..done].has(place.entry.id)
-        and @status_at(each, places) == after_late(round.late[..done], told)[each].status
+        and @status_at(each, places) == after_late(round.late[..done], before_late)[each].status
     }
 
     invariant every item: Variant {
-      held(after_late(round.late[..done], told), item) + items.free_after(recount, item)
-        == held(told, item) + items.free_after(counted, item)
+      held(after_late(round.late[..done], before_late), item) + items.free_after(recount, item)
+        == held(before_late, item) + items.free_after(counted, item)
     }
 
-    spec so_far = after_late(round.late[..done], told)
-    spec next = after_late(round.late[..done + 1], told)
+    spec so_far = after_late(round.late[..done], before_late)
+    spec next = after_late(round.late[..done + 1], before_late)
     at = position_of(id, positions)
     prove if seen.has(at) { next == so_far }
     if not seen.add(at) { continue }
@@ -234,7 +242,7 @@ pub fn Plan.pay_late(
     if struck_before.has(household) or @struck.has(household) { fail Refusal.household_struck(id) }
 
     prove next == so_far.with_item_at(at, Place { ..so_far[at], status: :paid(variant) })
-    prove held(honored, variant) >= held(next, variant)
+    prove held(before_offers, variant) >= held(next, variant)
     free = items.free_after(recount, variant)
     if free == 0 { fail Refusal.none_free(id, variant) }
     recount[variant] = free - 1

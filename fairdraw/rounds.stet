@@ -1,7 +1,9 @@
-// The news that a shop gives a draw once offers are out, and what it means for each entry.
+// What a shop tells a draw once offers are out, and the rules for it: which rounds are allowed, and
+// what each does. The rules are only for claims. planning.stet has the code that they check.
 import json { Json }
-import ./lineup { Place, Status }
-import ./releases { Variant }
+import ./inventory { Inventory }
+import ./lineup { Place, Status, held }
+import ./releases { Variant, quantity_of }
 
 // Its lists are applied in this order, and only then are the free items offered.
 pub data Round is Json {
@@ -49,21 +51,26 @@ Refusal is Shown {
   }
 }
 
-pub spec fn has_open_offer(places: [Place], id: Str) -> Bool {
-  any place in places { place.entry.id == id and place.status is :offered(_) }
-}
-
-// One of these ids is that of an entry in the household.
-pub spec fn names(ids: [Text], household: Text, places: [Place]) -> Bool {
-  any place in places { place.household == household and ids.has(place.entry.id) }
-}
-
-// Every id in the round's first four lists may be in the list that it's in.
-pub spec fn has_sound_ids(round: Round, places: [Place]) -> Bool {
+// The draw accepts exactly these rounds. `struck_before` has the households that earlier ones
+// struck out.
+pub spec fn is_allowed(
+  round: Round,
+  places: [Place],
+  struck_before: Set<Text>,
+  items: Inventory,
+) -> Bool {
+  before_late = after_first_four_lists(round, places)
   can_pay(round.paid, places)
     and (every id in round.unpaid { can_lapse(id, round.paid, places) })
     and (every id in round.refunded { can_refund(id, round.paid, places) })
-    and every id in round.struck { is_entered(id, places) }
+    and (every id in round.struck { is_entered(id, places) })
+    and can_change_stock(round.stock, items, before_late)
+    and (every id in round.late { can_pay_late(id, round, before_late, struck_before) })
+    and has_enough_stock(round.stock, items, after_late(round.late, before_late))
+}
+
+pub spec fn has_open_offer(places: [Place], id: Str) -> Bool {
+  any place in places { place.entry.id == id and place.status is :offered(_) }
 }
 
 pub spec fn can_pay(ids: [Text], places: [Place]) -> Bool {
@@ -85,10 +92,47 @@ pub spec fn is_entered(id: Text, places: [Place]) -> Bool {
   any place in places { place.entry.id == id }
 }
 
-// What a round's news makes of the places, before its late payments.
-pub spec fn after_news(round: Round, places: [Place]) -> [Place] {
+// Each change is to a different variant that the release stocked. It leaves enough for its offers,
+// and no more than a release can list.
+pub spec fn can_change_stock(changes: [StockChange], items: Inventory, places: [Place]) -> Bool {
+  changes.all_distinct(line => (line.size, line.color)) and every line in changes {
+    variant = Variant { size: line.size, color: line.color }
+    quantity_of(items.listed, variant) > 0
+      and held(places, variant) <= quantity_of(items.stock, variant) + line.change <= 1 << 56
+  }
+}
+
+// The entry didn't pay, and its household wasn't struck out in this round or an earlier one.
+pub spec fn can_pay_late(
+  id: Text,
+  round: Round,
+  before_late: [Place],
+  struck_before: Set<Text>,
+) -> Bool {
+  any place in before_late {
+    place.entry.id == id
+      and place.status is :unpaid(_)
+      and not struck_before.has(place.household)
+      and not lists_household(round.struck, place.household, before_late)
+  }
+}
+
+pub spec fn has_enough_stock(changes: [StockChange], items: Inventory, places: [Place]) -> Bool {
+  every variant: Variant {
+    held(places, variant)
+      <= quantity_of(items.stock, variant) + inventory.change_to(changes, variant)
+  }
+}
+
+// What an allowed round makes of the places, before any free item is offered.
+pub spec fn after_all_lists(round: Round, places: [Place]) -> [Place] {
+  after_late(round.late, after_first_four_lists(round, places))
+}
+
+// What `paid`, `unpaid`, `refunded` and `struck` make of the places.
+pub spec fn after_first_four_lists(round: Round, places: [Place]) -> [Place] {
   places.map(place => {
-    is_struck = names(round.struck, place.household, places)
+    is_struck = lists_household(round.struck, place.household, places)
     Place {
       ..place,
       status: status_after(place, round.paid, round.unpaid, round.refunded, is_struck),
@@ -114,20 +158,15 @@ pub spec fn status_after(
   }
 }
 
-// The entry didn't pay, and its household wasn't struck out in this round or an earlier one.
-pub spec fn can_pay_late(id: Text, round: Round, told: [Place], struck_before: Set<Text>) -> Bool {
-  any place in told {
-    place.entry.id == id
-      and place.status is :unpaid(_)
-      and not struck_before.has(place.household)
-      and not names(round.struck, place.household, told)
-  }
-}
-
-// What late payments make of the places, before any free item is offered.
+// What `late` makes of the places.
 pub spec fn after_late(ids: [Text], places: [Place]) -> [Place] {
   places.map(place => match place.status {
     :unpaid(item) if ids.has(place.entry.id) => Place { ..place, status: :paid(item) }
     else => place
   })
+}
+
+// One of these ids is that of an entry in the household.
+pub spec fn lists_household(ids: [Text], household: Text, places: [Place]) -> Bool {
+  any place in places { place.household == household and ids.has(place.entry.id) }
 }
