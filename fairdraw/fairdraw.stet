@@ -19,7 +19,7 @@ import ./lineup {
   stay_together, weights_in,
 }
 import ./order { Lottery }
-import ./planning { Plan }
+import ./planning { Plan, Start }
 import ./records { clears_losses, is_record_of }
 import ./releases { is_valid, quantity_of }
 import ./reruns
@@ -41,7 +41,7 @@ pub type Outcome = history.Outcome
 pub type OpenOffers = records.OpenOffers
 pub type Conflict = reruns.Conflict
 pub type Round = rounds.Round
-pub type StockChange = rounds.StockChange
+pub type StockChange = inventory.StockChange
 pub type Refusal = rounds.Refusal
 pub type StockCount = inventory.StockCount
 
@@ -245,17 +245,14 @@ pub fn Draw.apply(edit self, round: Round) fails Refusal {
   // Payments alone bring no new offer.
   claim if succeeds and round == (Round { paid: round.paid }) { @line.places == before_offers }
 
-  var plan = Plan(round, @line.places, @positions, @struck)
-  prove lineup.settled(@line.places, plan.statuses)
-    == rounds.after_first_four_lists(round, @line.places)
-  var recount = @items.recount(plan.freed(), round.stock)
-  plan.pay_late(round, @line.places, @positions, @struck, @items, edit recount)
+  start = Start { places: @line.places, positions: @positions, struck: @struck, items: @items }
+  plan = Plan(round, start)
 
   // Nothing has changed so far, and nothing can fail from here on.
-  @items.update(recount, round.stock)
+  @items.update(plan.free, round.stock)
   @line.settle(plan.statuses)
   @struck.add_all(plan.struck)
-  @line.hand_out(edit @items.free, recount.keys())
+  @line.hand_out(edit @items.free, plan.free.keys())
   proof reruns.a_round_never_goes_back(old @line, @line, @points)
   @points.push(@line.journal.now())
 }

@@ -1,15 +1,20 @@
 // How many there are of each size and color, and what has become of them.
 import ./lineup { Lineup, Place, offers_to }
 import ./releases { Variant, quantity_of }
-import ./rounds { Refusal, StockChange }
 
-const max_quantity = 1 << 56  // A release's stock line holds a Size, and this is the largest.
+// A release's stock line holds a Size, and this is the largest.
+pub const max_quantity = 1 << 56
 
 pub data Inventory {
   listed: Map<Variant, Size>,  // The release stocked this many.
   stock: Map<Variant, Size>,   // The rounds have changed it to this.
   free: Map<Variant, Size>,    // This many of those are neither open nor paid.
 }
+
+// `change` is added to the stock, so a negative one writes items off.
+pub data StockChange { size: Text, color: Text, change: Int }
+
+internal fn StockChange.variant(self) -> Variant { Variant { size: @size, color: @color } }
 
 pub spec fn change_to(changes: [StockChange], variant: Variant) -> Int {
   changes.sum(line => if line.size == variant.size and line.color == variant.color {
@@ -19,66 +24,8 @@ pub spec fn change_to(changes: [StockChange], variant: Variant) -> Int {
   })
 }
 
-spec fn Inventory.allows(self, line: StockChange, freed: Map<Variant, Size>) -> Bool {
-  variant = line.variant()
-  quantity_of(@listed, variant) > 0
-    and quantity_of(@free, variant) + quantity_of(freed, variant) + line.change >= 0
-    and quantity_of(@stock, variant) + line.change <= max_quantity
-}
-
-// How many would be free after a round. Like a plan, it's worked out beside the draw, and has only
-// the variants that the round touches.
-pub type Recount = Map<Variant, Size>
-
-pub fn Inventory.free_after(self, recount: Recount, variant: Variant) -> Size {
-  recount.get(variant) else quantity_of(@free, variant)
-}
-
-// Counts in the items that a round frees, and then its changes to the stock.
-pub fn Inventory.recount(self, freed: Map<Variant, Size>, changes: [StockChange]) -> Recount {
-  proved require every variant: Variant {
-    quantity_of(@free, variant) + quantity_of(freed, variant) <= quantity_of(@stock, variant)
-  }
-
-  claim succeeds
-    == (changes.all_distinct(line => (line.size, line.color))
-      and every line in changes { @allows(line, freed) })
-  claim if succeeds {
-    every variant: Variant {
-      @free_after(result, variant)
-        == quantity_of(@free, variant) + quantity_of(freed, variant) + change_to(changes, variant)
-    }
-  }
-
-  claim if succeeds and freed.is_empty() and changes.is_empty() { result.is_empty() }
-
-  @check_changes(changes, freed)
-  var recount = Recount()
-  for variant, count in freed {
-    invariant every each: Variant {
-      @free_after(recount, each)
-        == quantity_of(@free, each) + if _rest.has(each) { 0 } else { quantity_of(freed, each) }
-    }
-
-    recount[variant] = quantity_of(@free, variant) + count
-  }
-
-  for done, line in changes {
-    invariant every each: Variant {
-      @free_after(recount, each)
-        == quantity_of(@free, each) + quantity_of(freed, each) + change_to(changes[..done], each)
-    }
-
-    variant = line.variant()
-    prove change_to(changes[..done], variant) == 0
-    recount[variant] = @free_after(recount, variant) + line.change
-  }
-
-  recount
-}
-
-// Makes the changes that `recount` accepted.
-pub fn Inventory.update(edit self, recount: Recount, changes: [StockChange]) {
+// Sets how many of these variants are free, and makes changes to the stock that have been checked.
+pub fn Inventory.update(edit self, free: Map<Variant, Size>, changes: [StockChange]) {
   proved require @stock.keys() == @listed.keys()
   proved require changes.all_distinct(line => (line.size, line.color))
   proved require every line in changes {
@@ -89,10 +36,10 @@ pub fn Inventory.update(edit self, recount: Recount, changes: [StockChange]) {
   claim identical(@listed, old @listed) and @stock.keys() == @listed.keys()
   claim every variant: Variant {
     quantity_of(@stock, variant) == quantity_of(old @stock, variant) + change_to(changes, variant)
-      and quantity_of(@free, variant) == (old self).free_after(recount, variant)
+      and quantity_of(@free, variant) == (free.get(variant) else quantity_of(old @free, variant))
   }
 
-  for variant, count in recount { @free[variant] = count }
+  for variant, count in free { @free[variant] = count }
 
   for done, line in changes {
     invariant @stock.keys() == @listed.keys()
@@ -101,29 +48,6 @@ pub fn Inventory.update(edit self, recount: Recount, changes: [StockChange]) {
     }
 
     add_to(edit @stock, line.variant(), line.change)
-  }
-}
-
-fn Inventory.check_changes(self, changes: [StockChange], freed: Map<Variant, Size>) {
-  claim succeeds
-    == (changes.all_distinct(line => (line.size, line.color))
-      and every line in changes { @allows(line, freed) })
-
-  var seen = Set<Variant>()
-  for done, line in changes {
-    invariant every item: Variant {
-      seen.has(item) == changes[..done].any(each => each.variant() == item)
-    }
-
-    variant = line.variant()
-    if quantity_of(@listed, variant) == 0 { fail Refusal.never_stocked(variant) }
-    if not seen.add(variant) { fail Refusal.repeated_change(variant) }
-
-    free = quantity_of(@free, variant) + quantity_of(freed, variant)
-    if line.change < -free { fail Refusal.too_few_free(variant, free) }
-    if line.change > max_quantity - quantity_of(@stock, variant) {
-      fail Refusal.too_much_stock(variant)
-    }
   }
 }
 

@@ -426,19 +426,6 @@ fn Lineup.first_taker(edit self, variant: Variant) -> Size? {
   none
 }
 
-// Each of these statuses is one that a round could give its place, before any late payments.
-pub spec fn can_settle(places: [Place], statuses: Map<Size, Status>) -> Bool {
-  every at, now in statuses {
-    at < places.size and match places[at].status {
-      :waiting => now is :struck_out
-      :offered(variant) =>
-        now is :paid(item) | :unpaid(item) | :refunded(item) | :withdrawn(item) and item == variant
-      :paid(variant) => now == :refunded(variant)
-      else => false
-    }
-  }
-}
-
 // The places as they would be with these statuses.
 pub spec fn settled(places: [Place], statuses: Map<Size, Status>) -> [Place] {
   opaque
@@ -448,37 +435,8 @@ pub spec fn settled(places: [Place], statuses: Map<Size, Status>) -> [Place] {
     result[at] == Place { ..place, status: statuses.get(at) else place.status }
   }
 
-  claim if can_settle(places, statuses) {
-    every variant: Variant {
-      held(result, variant) + freed_by(statuses, variant) == held(places, variant)
-    }
-  }
-
-  var so_far = places
-  for at, status in statuses {
-    invariant so_far.size == places.size
-    invariant every each, was in places {
-      so_far[each]
-        == if _rest.has(each) {
-          was
-        } else {
-          Place { ..was, status: statuses.get(each) else was.status }
-        }
-    }
-
-    invariant if can_settle(places, statuses) {
-      every variant: Variant {
-        held(so_far, variant) + freed_by(statuses, variant)
-          == held(places, variant) + _rest.entry_list().count(each => each.value.frees(variant))
-      }
-    }
-
-    if at < places.size {
-      so_far = so_far.with_item_at(at, Place { ..places[at], status })
-    }
-  }
-
-  so_far
+  range_list(0, places.size)
+    .map(at => Place { ..places[at], status: statuses.get(at) else places[at].status })
 }
 
 // None of these statuses makes, changes or forgets an offer, or puts an entry back in the line.
@@ -512,14 +470,6 @@ pub fn Lineup.settle(edit self, statuses: Map<Size, Status>) {
     @journal.note_change(at, @places[at].status)
     @places[at].status = status
   }
-}
-
-spec fn Status.frees(self, variant: Variant) -> Bool {
-  self is :unpaid(item) | :refunded(item) | :withdrawn(item) and item == variant
-}
-
-pub spec fn freed_by(statuses: Map<Size, Status>, variant: Variant) -> Int {
-  statuses.entry_list().count(each => each.value.frees(variant))
 }
 
 fn Lineup.best_offer(self, at: Size, items: Map<Variant, Size>) -> Variant? {

@@ -1,153 +1,145 @@
 // Works out what a round would do, or why it's refused. rounds.stet has the rules that it keeps to.
-import ./inventory { Inventory, Recount }
-import ./lineup { Place, Status, held, households_in, is_indexed, stay_together }
+part proofs/planning
+
+import ./inventory { Inventory, StockChange, change_to, max_quantity }
+import ./lineup {
+  Place, Status, held, households_in, is_indexed, keeps_offers, settled, stay_together,
+}
 import ./releases { Variant, quantity_of }
-import ./rounds {
-  Refusal, Round, after_late, can_lapse, can_pay, can_pay_late, can_refund, is_entered,
-  lists_household, status_after,
+import ./rounds { Refusal, Round, after_late }
+
+// The draw as the round finds it.
+pub data Start {
+  places: [Place],
+  positions: read Map<Text, Size>,
+  struck: read Set<Text>,
+  items: read Inventory,
 }
 
-// What a round would do to the entries. It's worked out beside the draw, so that a round can be
-// refused at its last step with nothing to undo, and without the cost of copying the draw.
+// What a round would change. It's worked out beside the draw, so that a round can be refused at its
+// last step with nothing to undo, and without the cost of copying the draw.
 pub data Plan {
   statuses: Map<Size, Status> = Map(),  // It has only the places that change.
   struck: Set<Text> = Set(),            // These households weren't struck out before.
+  free: Map<Variant, Size> = Map(),     // It has only the variants that the round touches.
 }
 
-// The plan has the effect of just these lists, and of its own strikes.
-pub spec fn Plan.covers(
-  self,
-  places: [Place],
-  paid: [Text],
-  unpaid: [Text],
-  refunded: [Text],
-) -> Bool {
-  lineup.can_settle(places, @statuses) and every at, place in places {
-    (@statuses.get(at) else place.status)
-      == status_after(place, paid, unpaid, refunded, @struck.has(place.household))
-  }
-}
-
-pub fn Plan.new(
-  round: Round,
-  places: [Place],
-  positions: Map<Text, Size>,
-  struck_before: Set<Text>,
-) -> Plan {
-  proved require is_indexed(places, positions) and stay_together(households_in(places))
-  claim succeeds
-    == (can_pay(round.paid, places)
-      and (every id in round.unpaid { can_lapse(id, round.paid, places) })
-      and (every id in round.refunded { can_refund(id, round.paid, places) })
-      and every id in round.struck { is_entered(id, places) })
+// Takes the round's six lists in order, and fails at the first mistake.
+pub fn Plan.new(round: Round, start: Start) -> Plan {
+  proved require start.is_consistent()
+  claim succeeds == rounds.is_allowed(round, start.places, start.struck, start.items)
   claim if succeeds {
-    result.covers(places, round.paid, round.unpaid, round.refunded)
+    keeps_offers(start.places, result.statuses)
+      and settled(start.places, result.statuses) == rounds.after_all_lists(round, start.places)
   }
 
-  claim if succeeds { result.strikes(round.struck, places, struck_before) }
+  claim if succeeds {
+    result.strikes(round.struck, start) and result.adds_up(round.stock, start)
+  }
+
+  claim if succeeds and round == (Round { paid: round.paid }) { result.free.is_empty() }
 
   var plan = Plan {}
-  plan.pay(round, places, positions)
-  plan.lapse(round, places, positions)
-  plan.refund(round, places, positions)
-  plan.strike(round, places, positions, struck_before)
+  plan.pay(round, start)
+  plan.lapse(round, start)
+  plan.refund(round, start)
+  plan.strike(round, start)
+  prove settled(start.places, plan.statuses) == rounds.after_first_four_lists(round, start.places)
+  plan.change_stock(round, start)
+  plan.pay_late(round, start)
   plan
 }
 
-pub spec fn Plan.strikes(self, ids: [Text], places: [Place], struck_before: Set<Text>) -> Bool {
-  every household: Text {
-    @struck.has(household)
-      == (lists_household(ids, household, places) and not struck_before.has(household))
-  }
-}
-
-fn Plan.pay(edit self, round: Round, places: [Place], positions: Map<Text, Size>) {
-  proved require is_indexed(places, positions) and @struck.is_empty()
-  proved require @covers(places, [], [], [])
-  claim succeeds == can_pay(round.paid, places)
-  claim if succeeds { @covers(places, round.paid, [], []) }
+fn Plan.pay(edit self, round: Round, start: Start) {
+  proved require start.is_consistent() and @struck.is_empty() and @covers([], [], [], start)
+  claim succeeds == rounds.can_pay(round.paid, start.places)
+  claim if succeeds { @covers(round.paid, [], [], start) }
+  claim identical(@struck, old @struck) and identical(@free, old @free)
 
   for done, id in round.paid {
-    invariant @covers(places, round.paid[..done], [], [])
-    invariant can_pay(round.paid[..done], places)
+    invariant @covers(round.paid[..done], [], [], start)
+    invariant rounds.can_pay(round.paid[..done], start.places)
+    invariant identical(@struck, old @struck) and identical(@free, old @free)
 
-    at = position_of(id, positions)
-    :offered(variant) = @status_at(at, places) else fail Refusal.no_open_offer(id)
-    @statuses[at] = :paid(variant)
+    at = start.position_of(id)
+    :offered(variant) = @status_at(at, start) else fail Refusal.no_open_offer(id)
+    @set_status(at, :paid(variant), start)
   }
 }
 
-fn Plan.lapse(edit self, round: Round, places: [Place], positions: Map<Text, Size>) {
-  proved require is_indexed(places, positions) and @struck.is_empty()
-  proved require @covers(places, round.paid, [], [])
-  claim succeeds == every id in round.unpaid { can_lapse(id, round.paid, places) }
-  claim if succeeds { @covers(places, round.paid, round.unpaid, []) }
+fn Plan.lapse(edit self, round: Round, start: Start) {
+  proved require start.is_consistent() and @struck.is_empty() and @covers(round.paid, [], [], start)
+  claim succeeds == every id in round.unpaid { rounds.can_lapse(id, round.paid, start.places) }
+  claim if succeeds { @covers(round.paid, round.unpaid, [], start) }
+  claim if round.unpaid.is_empty() { identical(self, old self) }
 
   for done, id in round.unpaid {
-    invariant @covers(places, round.paid, round.unpaid[..done], [])
-    invariant every each in round.unpaid[..done] { can_lapse(each, round.paid, places) }
+    invariant @covers(round.paid, round.unpaid[..done], [], start)
+    invariant every each in round.unpaid[..done] {
+      rounds.can_lapse(each, round.paid, start.places)
+    }
 
-    at = position_of(id, positions)
+    at = start.position_of(id)
     if @statuses.get(at) is some(:unpaid(_)) { continue }
-    :offered(variant) = @status_at(at, places) else fail Refusal.no_open_offer(id)
-    @statuses[at] = :unpaid(variant)
+    :offered(variant) = @status_at(at, start) else fail Refusal.no_open_offer(id)
+    @set_status(at, :unpaid(variant), start)
   }
 }
 
-fn Plan.refund(edit self, round: Round, places: [Place], positions: Map<Text, Size>) {
-  proved require is_indexed(places, positions) and @struck.is_empty()
-  proved require @covers(places, round.paid, round.unpaid, [])
-  claim succeeds == every id in round.refunded { can_refund(id, round.paid, places) }
-  claim if succeeds { @covers(places, round.paid, round.unpaid, round.refunded) }
+fn Plan.refund(edit self, round: Round, start: Start) {
+  proved require start.is_consistent() and @struck.is_empty()
+  proved require @covers(round.paid, round.unpaid, [], start)
+  claim succeeds == every id in round.refunded { rounds.can_refund(id, round.paid, start.places) }
+  claim if succeeds { @covers(round.paid, round.unpaid, round.refunded, start) }
+  claim if round.refunded.is_empty() { identical(self, old self) }
 
   for done, id in round.refunded {
-    invariant @covers(places, round.paid, round.unpaid, round.refunded[..done])
-    invariant every each in round.refunded[..done] { can_refund(each, round.paid, places) }
+    invariant @covers(round.paid, round.unpaid, round.refunded[..done], start)
+    invariant every each in round.refunded[..done] {
+      rounds.can_refund(each, round.paid, start.places)
+    }
 
-    at = position_of(id, positions)
+    at = start.position_of(id)
     if @statuses.get(at) is some(:refunded(_)) { continue }
-    :paid(variant) = @status_at(at, places) else fail Refusal.no_payment(id)
-    @statuses[at] = :refunded(variant)
+    :paid(variant) = @status_at(at, start) else fail Refusal.no_payment(id)
+    @set_status(at, :refunded(variant), start)
   }
 }
 
-fn Plan.strike(
-  edit self,
-  round: Round,
-  places: [Place],
-  positions: Map<Text, Size>,
-  struck_before: Set<Text>,
-) {
-  proved require is_indexed(places, positions) and stay_together(households_in(places))
-  proved require @covers(places, round.paid, round.unpaid, round.refunded) and @struck.is_empty()
-  claim succeeds == every id in round.struck { is_entered(id, places) }
-  claim if succeeds { @covers(places, round.paid, round.unpaid, round.refunded) }
-  claim if succeeds { @strikes(round.struck, places, struck_before) }
+fn Plan.strike(edit self, round: Round, start: Start) {
+  proved require start.is_consistent() and @struck.is_empty()
+  proved require @covers(round.paid, round.unpaid, round.refunded, start)
+  claim succeeds == every id in round.struck { rounds.is_entered(id, start.places) }
+  claim if succeeds { @covers(round.paid, round.unpaid, round.refunded, start) }
+  claim if succeeds { @strikes(round.struck, start) }
+  claim if round.struck.is_empty() { identical(self, old self) }
 
   for done, id in round.struck {
-    invariant @covers(places, round.paid, round.unpaid, round.refunded)
-    invariant @strikes(round.struck[..done], places, struck_before)
-    invariant every each in round.struck[..done] { is_entered(each, places) }
+    invariant @covers(round.paid, round.unpaid, round.refunded, start)
+    invariant @strikes(round.struck[..done], start)
+    invariant every each in round.struck[..done] { rounds.is_entered(each, start.places) }
 
-    at = position_of(id, positions)
+    at = start.position_of(id)
 
     // The shop may name all of a reseller's many entries, so each household is visited only once.
-    household = places[at].household
-    if struck_before.has(household) or not @struck.add(household) { continue }
-    @strike_household(at, places)
+    household = start.places[at].household
+    if start.struck.has(household) or not @struck.add(household) { continue }
+    @strike_household(at, start)
   }
 }
 
 // A household's entries are next to each other in the order.
-fn Plan.strike_household(edit self, named: Size, places: [Place]) {
-  require named < places.size
-  proved require stay_together(households_in(places)) and lineup.can_settle(places, @statuses)
-  claim lineup.can_settle(places, @statuses)
-  claim every at, place in places {
-    @status_at(at, places)
-      == struck_if((old self).status_at(at, places), place.household == places[named].household)
+fn Plan.strike_household(edit self, named: Size, start: Start) {
+  require named < start.places.size
+  proved require stay_together(households_in(start.places))
+  proved require keeps_offers(start.places, @statuses) and @adds_up([], start)
+  claim keeps_offers(start.places, @statuses) and @adds_up([], start)
+  claim every at, place in start.places {
+    is_mate = place.household == start.places[named].household
+    @status_at(at, start) == struck_if((old self).status_at(at, start), is_mate)
   }
 
+  places = start.places
   household = places[named].household
   var first = named
   while first > 0 and places[first - 1].household == household {
@@ -157,123 +149,118 @@ fn Plan.strike_household(edit self, named: Size, places: [Place]) {
   }
 
   for at in first..places.size {
+    invariant keeps_offers(places, @statuses) and @adds_up([], start)
     invariant every each, place in places {
-      @status_at(each, places)
-        == struck_if((old self).status_at(each, places), each < at and place.household == household)
+      @status_at(each, start)
+        == struck_if((old self).status_at(each, start), each < at and place.household == household)
     }
 
     if places[at].household != household { break }
-    match @status_at(at, places) {
-      :offered(variant) => @statuses[at] = :withdrawn(variant)
-      :waiting => @statuses[at] = :struck_out
+    match @status_at(at, start) {
+      :offered(variant) => @set_status(at, :withdrawn(variant), start)
+      :waiting => @set_status(at, :struck_out, start)
       else => {}
     }
   }
 }
 
-spec fn struck_if(status: Status, is_struck: Bool) -> Status {
-  match status {
-    :offered(item) if is_struck => :withdrawn(item)
-    :waiting if is_struck => :struck_out
-    else => status
+fn Plan.change_stock(edit self, round: Round, start: Start) {
+  proved require @adds_up([], start)
+  spec before_late = settled(start.places, old @statuses)
+  claim succeeds == rounds.can_change_stock(round.stock, start.items, before_late)
+  claim if succeeds { @adds_up(round.stock, start) }
+  claim if round.stock.is_empty() { identical(self, old self) }
+
+  var seen = Set<Variant>()
+  for done, line in round.stock {
+    invariant @adds_up(round.stock[..done], start)
+    invariant rounds.can_change_stock(round.stock[..done], start.items, before_late)
+    invariant every item: Variant {
+      seen.has(item) == round.stock[..done].any(each => each.variant() == item)
+    }
+
+    variant = line.variant()
+    if quantity_of(start.items.listed, variant) == 0 { fail Refusal.never_stocked(variant) }
+    if not seen.add(variant) { fail Refusal.repeated_change(variant) }
+
+    prove change_to(round.stock[..done], variant) == 0
+    free = @free_of(variant, start)
+    if line.change < -free { fail Refusal.too_few_free(variant, free) }
+    if line.change > max_quantity - quantity_of(start.items.stock, variant) {
+      fail Refusal.too_much_stock(variant)
+    }
+
+    @free[variant] = free + line.change
   }
 }
 
 // Each late payment needs a free item, since the one that it was offered may have passed on or been
-// written off. So this step comes once the stock has been recounted.
-pub fn Plan.pay_late(
-  edit self,
-  round: Round,
-  places: [Place],
-  positions: Map<Text, Size>,
-  struck_before: Set<Text>,
-  items: Inventory,
-  edit recount: Recount,
-) {
-  proved require is_indexed(places, positions) and lineup.keeps_offers(places, @statuses)
-  proved require @strikes(round.struck, places, struck_before)
-  spec before_late = lineup.settled(places, old @statuses)
+// written off.
+fn Plan.pay_late(edit self, round: Round, start: Start) {
+  proved require is_indexed(start.places, start.positions) and keeps_offers(start.places, @statuses)
+  proved require @strikes(round.struck, start) and @adds_up(round.stock, start)
+  spec before_late = settled(start.places, old @statuses)
   spec before_offers = after_late(round.late, before_late)
-  spec counted = old recount
 
   claim succeeds
-    == ((every id in round.late { can_pay_late(id, round, before_late, struck_before) })
-      and every item: Variant {
-        held(before_offers, item) <= held(before_late, item) + items.free_after(counted, item)
-      })
+    == ((every id in round.late { rounds.can_pay_late(id, round, before_late, start.struck) })
+      and rounds.has_enough_stock(round.stock, start.items, before_offers))
 
   claim if succeeds {
-    lineup.keeps_offers(places, @statuses) and lineup.settled(places, @statuses) == before_offers
+    keeps_offers(start.places, @statuses) and settled(start.places, @statuses) == before_offers
   }
 
-  claim if succeeds {
-    every item: Variant {
-      held(before_offers, item) + items.free_after(recount, item)
-        == held(before_late, item) + items.free_after(counted, item)
-    }
-  }
-
-  claim if round.late.is_empty() { identical(recount, counted) }
+  claim if succeeds { @adds_up(round.stock, start) }
+  claim if round.late.is_empty() { identical(self, old self) }
 
   var seen = Set<Size>()
   for done, id in round.late {
-    invariant lineup.keeps_offers(places, @statuses)
+    invariant keeps_offers(start.places, @statuses) and @adds_up(round.stock, start)
     invariant every each in round.late[..done] {
-      can_pay_late(each, round, before_late, struck_before)
+      rounds.can_pay_late(each, round, before_late, start.struck)
     }
 
-    invariant every each, place in places {
+    invariant every each, place in start.places {
       seen.has(each) == round.late[..done].has(place.entry.id)
-        and @status_at(each, places) == after_late(round.late[..done], before_late)[each].status
+        and @status_at(each, start) == after_late(round.late[..done], before_late)[each].status
     }
 
-    invariant every item: Variant {
-      held(after_late(round.late[..done], before_late), item) + items.free_after(recount, item)
-        == held(before_late, item) + items.free_after(counted, item)
-    }
-
-    spec so_far = after_late(round.late[..done], before_late)
-    spec next = after_late(round.late[..done + 1], before_late)
-    at = position_of(id, positions)
-    prove if seen.has(at) { next == so_far }
+    at = start.position_of(id)
     if not seen.add(at) { continue }
-    :unpaid(variant) = @status_at(at, places) else fail Refusal.not_unpaid(id)
-    household = places[at].household
-    if struck_before.has(household) or @struck.has(household) { fail Refusal.household_struck(id) }
+    :unpaid(variant) = @status_at(at, start) else fail Refusal.not_unpaid(id)
+    household = start.places[at].household
+    if start.struck.has(household) or @struck.has(household) { fail Refusal.household_struck(id) }
 
-    prove next == so_far.with_item_at(at, Place { ..so_far[at], status: :paid(variant) })
+    spec so_far = settled(start.places, @statuses)
+    spec next = so_far.with_item_at(at, Place { ..so_far[at], status: :paid(variant) })
     prove held(before_offers, variant) >= held(next, variant)
-    free = items.free_after(recount, variant)
-    if free == 0 { fail Refusal.none_free(id, variant) }
-    recount[variant] = free - 1
-    @statuses[at] = :paid(variant)
+    if @free_of(variant, start) == 0 { fail Refusal.none_free(id, variant) }
+    @set_status(at, :paid(variant), start)
   }
 }
 
-fn position_of(id: Str, positions: Map<Text, Size>) -> Size {
-  positions.get(id) else fail Refusal.unknown_entry(id)
-}
-
-fn Plan.status_at(self, at: Size, places: [Place]) -> Status {
-  require at < places.size
-
-  @statuses.get(at) else places[at].status
-}
-
-// Counts the items that would be free again.
-pub fn Plan.freed(self) -> Map<Variant, Size> {
-  claim every variant: Variant {
-    quantity_of(result, variant) == lineup.freed_by(@statuses, variant)
+// Changes a place's status, and frees its item or takes one back to match.
+fn Plan.set_status(edit self, at: Size, take status: Status, start: Start) {
+  match (@status_at(at, start), status) {
+    (:offered(item) | :paid(item), :unpaid(_) | :refunded(_) | :withdrawn(_)) =>
+      @free[item] = @free_of(item, start) + 1
+    (:unpaid(item), :paid(_)) => @free[item] = @free_of(item, start) - 1
+    else => {}
   }
 
-  claim if (every _, status in @statuses { status is :paid(_) }) { result.is_empty() }
+  @statuses[at] = status
+}
 
-  var freed = Map<Variant, Size>()
-  for _, status in @statuses {
-    if status is :unpaid(variant) | :refunded(variant) | :withdrawn(variant) {
-      freed[variant] = quantity_of(freed, variant) + 1
-    }
-  }
+fn Plan.status_at(self, at: Size, start: Start) -> Status {
+  require at < start.places.size
 
-  freed
+  @statuses.get(at) else start.places[at].status
+}
+
+fn Plan.free_of(self, variant: Variant, start: Start) -> Size {
+  @free.get(variant) else quantity_of(start.items.free, variant)
+}
+
+fn Start.position_of(self, id: Str) -> Size {
+  @positions.get(id) else fail Refusal.unknown_entry(id)
 }

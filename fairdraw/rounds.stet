@@ -1,7 +1,7 @@
 // What a shop tells a draw once offers are out, and the rules for it: which rounds are allowed, and
 // what each does. The rules are only for claims. planning.stet has the code that they check.
 import json { Json }
-import ./inventory { Inventory }
+import ./inventory { Inventory, StockChange }
 import ./lineup { Place, Status, held }
 import ./releases { Variant, quantity_of }
 
@@ -14,11 +14,6 @@ pub data Round is Json {
   stock: List<StockChange> = [],
   late: List<Text> = [],  // They were listed as unpaid, and have paid after all.
 }
-
-// `change` is added to the stock, so a negative one writes items off.
-pub data StockChange { size: Text, color: Text, change: Int }
-
-internal fn StockChange.variant(self) -> Variant { Variant { size: @size, color: @color } }
 
 // Why a round was refused. A Text is an entry's id.
 pub type Refusal =
