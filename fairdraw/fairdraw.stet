@@ -15,7 +15,7 @@ import ./households { are_tied }
 import ./inventory { Inventory }
 import ./journal { Time }
 import ./lineup {
-  Lineup, Place, entries_in, held, households_in, is_indexed, keeps_promises, results_at,
+  Lineup, Place, entries_in, held, households_in, is_indexed, stored_places_can_become, results_at,
   stay_together, weights_in,
 }
 import ./order { Lottery }
@@ -89,7 +89,7 @@ pub type Draw {
   claim @points.last() == @line.journal.now()
   claim every time in @points { time <= @line.journal.now() }
   claim reruns.never_goes_back(@line, @points)
-  claim every method { keeps_results(old self, self) }
+  claim every method { remembers_shown_results(old self, self) }
   claim every method {
     every household in old @struck { @struck.has(household) }
   }
@@ -97,11 +97,11 @@ pub type Draw {
   claim every method {
     @number == old @number
       and identical(@items.listed, old @items.listed)
-      and keeps_promises(old @line, @line)
+      and stored_places_can_become(old @line, @line)
   }
 
 // The draw still knows the results that it had at each earlier point.
-spec fn keeps_results(before: Draw, after: Draw) -> Bool {
+spec fn remembers_shown_results(before: Draw, after: Draw) -> Bool {
   after.points.size >= before.points.size and every point, time in before.points {
     after.points[point] == time and results_at(after.line, time) == results_at(before.line, time)
   }
@@ -389,7 +389,8 @@ pub fn Draw.check_sent(self, sent: [EntryResult]) fails Conflict {
   // Whoever was told of an offer still has that one, and only a refund follows a payment.
   claim if succeeds {
     every was in sent {
-      @positions.get(was.id) is some(at) and reruns.keeps_offer(was.status, @line.places[at].status)
+      @positions.get(was.id) is some(at)
+        and reruns.sent_offer_is_stored(was.status, @line.places[at].status)
     }
   }
 

@@ -1,4 +1,7 @@
 // The entries in their drawn order, and how items are offered down it.
+//
+// A status is either stored, in a Place, or shown, in an EntryResult. They differ in one way: an
+// entry that's stored as waiting is shown as at the household limit if its household has no room.
 import json { Json }
 import ./journal { Journal, Time }
 import ./releases { Entry, Fault, Limit, Variant, quantity_of }
@@ -6,7 +9,7 @@ import ./releases { Entry, Fault, Limit, Variant, quantity_of }
 pub type Status =
   | ineligible(Fault)
   | waiting
-  | at_household_limit  // Only results have this. A lineup leaves such an entry `waiting`.
+  | at_household_limit  // This is only shown, and never stored.
   | offered(Variant)
   | paid(Variant)
   | unpaid(Variant)
@@ -216,19 +219,21 @@ pub spec fn remembers(before: Lineup, after: Lineup) -> Bool {
     }
 }
 
-pub spec fn keeps_promises(before: Lineup, after: Lineup) -> Bool {
+// What one round may do to a lineup. Draw claims this of each of its methods.
+pub spec fn stored_places_can_become(before: Lineup, after: Lineup) -> Bool {
   after.limit == before.limit
     and after.places.size == before.places.size
     and every at, was in before.places {
       after.places[at].entry == was.entry
         and after.places[at].household == was.household
         and after.places[at].weight == was.weight
-        and can_become(was.status, after.places[at].status)
+        and stored_status_can_become(was.status, after.places[at].status)
     }
 }
 
-// An offer that has ended has to stay on the books, since the household limit counts it.
-spec fn can_become(was: Status, now: Status) -> Bool {
+// This is about one round, so an entry that was waiting can't have paid yet. An offer that has
+// ended has to stay on the books, since the household limit counts it.
+spec fn stored_status_can_become(was: Status, now: Status) -> Bool {
   match was {
     :waiting => now is :waiting | :offered(_) | :struck_out
     :offered(variant) => now.offer() == variant
@@ -440,7 +445,7 @@ pub spec fn settled(places: [Place], statuses: Map<Size, Status>) -> [Place] {
 }
 
 // None of these statuses makes, changes or forgets an offer, or puts an entry back in the line.
-pub spec fn keeps_offers(places: [Place], statuses: Map<Size, Status>) -> Bool {
+pub spec fn changes_no_stored_offer(places: [Place], statuses: Map<Size, Status>) -> Bool {
   every at, now in statuses {
     at < places.size and now.offer() == places[at].status.offer() and now is not :waiting
   }
@@ -449,7 +454,7 @@ pub spec fn keeps_offers(places: [Place], statuses: Map<Size, Status>) -> Bool {
 // Gives the places at these positions their new statuses. An offer that has ended still counts
 // against its household.
 pub fn Lineup.settle(edit self, statuses: Map<Size, Status>) {
-  proved require keeps_offers(@places, statuses)
+  proved require changes_no_stored_offer(@places, statuses)
   claim @limit == old @limit and @places == settled(old @places, statuses)
   claim remembers(old self, self)
   claim every household: Text {

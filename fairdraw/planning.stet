@@ -3,7 +3,7 @@ part proofs/planning
 
 import ./inventory { Inventory, StockChange, change_to, max_quantity }
 import ./lineup {
-  Place, Status, held, households_in, is_indexed, keeps_offers, settled, stay_together,
+  Place, Status, held, households_in, is_indexed, changes_no_stored_offer, settled, stay_together,
 }
 import ./releases { Variant, quantity_of }
 import ./rounds { Refusal, Round, after_late }
@@ -29,7 +29,7 @@ pub fn Plan.new(round: Round, start: Start) -> Plan {
   proved require start.is_consistent()
   claim succeeds == rounds.is_allowed(round, start.places, start.struck, start.items)
   claim if succeeds {
-    keeps_offers(start.places, result.statuses)
+    changes_no_stored_offer(start.places, result.statuses)
       and settled(start.places, result.statuses) == rounds.after_all_lists(round, start.places)
   }
 
@@ -132,8 +132,8 @@ fn Plan.strike(edit self, round: Round, start: Start) {
 fn Plan.strike_household(edit self, named: Size, start: Start) {
   require named < start.places.size
   proved require stay_together(households_in(start.places))
-  proved require keeps_offers(start.places, @statuses) and @adds_up([], start)
-  claim keeps_offers(start.places, @statuses) and @adds_up([], start)
+  proved require changes_no_stored_offer(start.places, @statuses) and @adds_up([], start)
+  claim changes_no_stored_offer(start.places, @statuses) and @adds_up([], start)
   claim every at, place in start.places {
     is_mate = place.household == start.places[named].household
     @status_at(at, start) == struck_if((old self).status_at(at, start), is_mate)
@@ -149,7 +149,7 @@ fn Plan.strike_household(edit self, named: Size, start: Start) {
   }
 
   for at in first..places.size {
-    invariant keeps_offers(places, @statuses) and @adds_up([], start)
+    invariant changes_no_stored_offer(places, @statuses) and @adds_up([], start)
     invariant every each, place in places {
       @status_at(each, start)
         == struck_if((old self).status_at(each, start), each < at and place.household == household)
@@ -197,7 +197,8 @@ fn Plan.change_stock(edit self, round: Round, start: Start) {
 // Each late payment needs a free item, since the one that it was offered may have passed on or been
 // written off.
 fn Plan.pay_late(edit self, round: Round, start: Start) {
-  proved require is_indexed(start.places, start.positions) and keeps_offers(start.places, @statuses)
+  proved require is_indexed(start.places, start.positions)
+    and changes_no_stored_offer(start.places, @statuses)
   proved require @strikes(round.struck, start) and @adds_up(round.stock, start)
   spec before_late = settled(start.places, old @statuses)
   spec before_offers = after_late(round.late, before_late)
@@ -207,7 +208,8 @@ fn Plan.pay_late(edit self, round: Round, start: Start) {
       and rounds.has_enough_stock(round.stock, start.items, before_offers))
 
   claim if succeeds {
-    keeps_offers(start.places, @statuses) and settled(start.places, @statuses) == before_offers
+    changes_no_stored_offer(start.places, @statuses)
+      and settled(start.places, @statuses) == before_offers
   }
 
   claim if succeeds { @adds_up(round.stock, start) }
@@ -215,7 +217,7 @@ fn Plan.pay_late(edit self, round: Round, start: Start) {
 
   var seen = Set<Size>()
   for done, id in round.late {
-    invariant keeps_offers(start.places, @statuses) and @adds_up(round.stock, start)
+    invariant changes_no_stored_offer(start.places, @statuses) and @adds_up(round.stock, start)
     invariant every each in round.late[..done] {
       rounds.can_pay_late(each, round, before_late, start.struck)
     }

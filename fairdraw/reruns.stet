@@ -2,7 +2,7 @@
 part proofs/reruns
 
 import ./journal { Time }
-import ./lineup { EntryResult, Lineup, Status, keeps_promises, results_at }
+import ./lineup { EntryResult, Lineup, Status, stored_places_can_become, results_at }
 
 // A place where the draw disagrees with the results that were sent. `Draw.check_sent` says which.
 pub data Conflict {
@@ -23,11 +23,13 @@ fn describe(found: EntryResult?) -> Text {
   "{row.id} (household {row.household}, weight {row.weight}, {row.status})"
 }
 
+// The shown results `now` could have come from those sent, by any number of rounds.
 pub spec fn follows(sent: [EntryResult], now: [EntryResult]) -> Bool {
   now.size == sent.size and every at in 0..sent.size { follows_at(sent, now, at) }
 }
 
-// It shares nothing with `can_follow`, so that the claims would catch a slip there.
+// This is the rule that `shown_result_follows` is checked against. They share nothing, so that the
+// claims would catch a slip there.
 spec fn follows_at(sent: [EntryResult], now: [EntryResult], at: Int) -> Bool {
   was = sent.get(at) else return false
   row = now.get(at) else return false
@@ -68,7 +70,7 @@ pub fn first_conflict(sent: [EntryResult], now: [EntryResult]) -> Conflict? {
   claim if result is some(conflict) { is_first(conflict, sent, now) }
 
   for at, was in sent {
-    if now.get(at) is some(row) and can_follow(was, row) { continue }
+    if now.get(at) is some(row) and shown_result_follows(was, row) { continue }
     return Conflict { place: at + 1, id: was.id, sent: was, now: now.get(at) }
   }
 
@@ -76,12 +78,12 @@ pub fn first_conflict(sent: [EntryResult], now: [EntryResult]) -> Conflict? {
   Conflict { place: sent.size + 1, id: added.id, sent: none, now: added }
 }
 
-fn can_follow(was: EntryResult, now: EntryResult) -> Bool {
+fn shown_result_follows(was: EntryResult, now: EntryResult) -> Bool {
   if now.id != was.id or now.household != was.household or now.weight != was.weight { return false }
-  can_become(was.status, now.status)
+  shown_status_follows(was.status, now.status)
 }
 
-fn can_become(was: Status, now: Status) -> Bool {
+fn shown_status_follows(was: Status, now: Status) -> Bool {
   match was {
     // Any number of rounds may have passed, so it may have had an offer and settled it since.
     :waiting => now is not :ineligible(_)
@@ -93,17 +95,19 @@ fn can_become(was: Status, now: Status) -> Bool {
   }
 }
 
-pub spec fn keeps_offer(was: Status, now: Status) -> Bool {
-  match was {
-    :offered(variant) => now is :offered(item)
+// Whatever offer the shop sent is still in the lineup. `Draw.check_sent` claims this beside
+// `follows`, as the harm that it must never let through.
+pub spec fn sent_offer_is_stored(sent: Status, stored: Status) -> Bool {
+  match sent {
+    :offered(variant) => stored is :offered(item)
         | :paid(item)
         | :unpaid(item)
         | :refunded(item)
         | :withdrawn(item)
       and item == variant
-    :paid(variant) => now == was or now == :refunded(variant)
-    :unpaid(variant) => now == was or now == :paid(variant) or now == :refunded(variant)
-    :refunded(_) | :withdrawn(_) | :struck_out => now == was
+    :paid(variant) => stored == sent or stored == :refunded(variant)
+    :unpaid(variant) => stored == sent or stored == :paid(variant) or stored == :refunded(variant)
+    :refunded(_) | :withdrawn(_) | :struck_out => stored == sent
     :waiting | :at_household_limit | :ineligible(_) => true
   }
 }
@@ -174,7 +178,7 @@ fn earliest_point(sent: [EntryResult], line: Lineup, times: [Time]) -> Size {
     invariant every earlier in 0..point { not follows(sent, results_at(line, times[earlier])) }
     invariant every done in 0..at { follows_at(sent, results_at(line, times[point]), done) }
 
-    while not can_become(was.status, line.shown_at(at, times[point])) {
+    while not shown_status_follows(was.status, line.shown_at(at, times[point])) {
       decreases times.size - point
       invariant point < times.size
       invariant every earlier in 0..point { not follows(sent, results_at(line, times[earlier])) }

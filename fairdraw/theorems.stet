@@ -20,7 +20,7 @@ pub proof fn entry_order_is_ignored(release: Release, shuffled: List<Entry>, pas
 // a late payment.
 pub proof fn only_new_offers_use_up_the_limit(before: Draw, after: Draw, household: Text) {
   // Draw claims this of every method.
-  require keeps_promises(before.line, after.line)
+  require stored_places_can_become(before.line, after.line)
   require every at, was in before.line.places {
     if was.household == household and was.status is :waiting {
       not after.line.places[at].status.had_offer()
@@ -39,7 +39,7 @@ pub proof fn own_results_are_accepted(draw: Draw) {
 
 pub proof fn accepted_results_stay_accepted(before: Draw, after: Draw, sent: [EntryResult]) {
   // Draw claims this of every method.
-  require keeps_results(before, after)
+  require remembers_shown_results(before, after)
   claim if before.check_sent(sent) succeeds { after.check_sent(sent) succeeds }
 }
 
@@ -57,7 +57,7 @@ pub proof fn only_first_offers_are_accepted_at_first(
 
 pub proof fn a_round_adds_only_its_own_results(before: Draw, after: Draw, sent: [EntryResult]) {
   // `apply`, `mark_paid` and `pass_on` claim this when they succeed.
-  require keeps_results(before, after) and after.points.size == before.points.size + 1
+  require remembers_shown_results(before, after) and after.points.size == before.points.size + 1
   claim if after.check_sent(sent) succeeds and sent != after.results() {
     before.check_sent(sent) succeeds
   }
@@ -153,7 +153,7 @@ pub proof fn going_without_earns_a_loss(draw: Draw, at: Size, past: [PastRelease
 // Whatever rounds follow a strike, the household has just the offers that it had then.
 pub proof fn struck_households_get_no_offer(before: Draw, after: Draw, household: Text) {
   // Draw claims this of every method.
-  require keeps_promises(before.line, after.line)
+  require stored_places_can_become(before.line, after.line)
   require before.struck.has(household)
   claim every at, was in before.line.places {
     if was.household == household {

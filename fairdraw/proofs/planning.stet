@@ -24,7 +24,7 @@ pub spec fn Plan.adds_up(self, changes: [StockChange], start: Start) -> Bool {
 
 // The plan has the effect of just these lists, and of its own strikes.
 spec fn Plan.covers(self, paid: [Text], unpaid: [Text], refunded: [Text], start: Start) -> Bool {
-  keeps_offers(start.places, @statuses)
+  changes_no_stored_offer(start.places, @statuses)
     and @adds_up([], start)
     and every at, place in start.places {
       (@statuses.get(at) else place.status)

@@ -2,7 +2,7 @@
 part of reruns
 
 pub proof fn a_round_never_goes_back(before: Lineup, after: Lineup, points: [Time]) {
-  require keeps_promises(before, after) and lineup.remembers(before, after)
+  require stored_places_can_become(before, after) and lineup.remembers(before, after)
   require points.last() == before.journal.now()
   require every time in points { time <= before.journal.now() }
   require never_goes_back(before, points)
@@ -22,7 +22,7 @@ pub proof fn a_round_never_goes_back(before: Lineup, after: Lineup, points: [Tim
 }
 
 proof fn later_results_follow(before: Lineup, after: Lineup) {
-  require keeps_promises(before, after)
+  require stored_places_can_become(before, after)
   claim follows(results_at(before, before.journal.now()), results_at(after, after.journal.now()))
 
   // A household that's at its limit stays there.
