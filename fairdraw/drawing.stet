@@ -15,19 +15,22 @@ pub spec fn links_in(entries: [Entry]) -> [List<Link>] {
 }
 
 // Two entries are one household if shared addresses or tokens tie them together, and only then.
-pub spec fn is_grouped(entries: [Entry], names: [Text]) -> Bool {
+pub spec fn is_grouped(entries: [Entry], household_names: [Text]) -> Bool {
   opaque
-  names.size == entries.size and every a in 0..entries.size {
-    every b in 0..entries.size { (names[a] == names[b]) == are_tied(links_in(entries), a, b) }
+  household_names.size == entries.size and every a in 0..entries.size {
+    every b in 0..entries.size {
+      (household_names[a] == household_names[b]) == are_tied(links_in(entries), a, b)
+    }
   }
 }
 
 // A household is named by its lowest id. Its tickets come from that name, so if it had a choice of
-// names, extra entries would improve its odds without changing its weight.
-pub spec fn is_named(entries: [Entry], names: [Text]) -> Bool {
+// household_names, extra entries would improve its odds without changing its weight.
+pub spec fn is_named(entries: [Entry], household_names: [Text]) -> Bool {
   opaque
-  names.size == entries.size and every a, name in names {
-    name <= entries[a].id and any b, entry in entries { names[b] == name and entry.id == name }
+  household_names.size == entries.size and every a, name in household_names {
+    name <= entries[a].id
+      and any b, entry in entries { household_names[b] == name and entry.id == name }
   }
 }
 
@@ -46,14 +49,14 @@ pub spec fn is_weighted(entries: [Entry], weights: [Int], past: [PastRelease], c
 }
 
 // Households go by their lowest tickets, and each holds as many as the weight that it's shown.
-pub spec fn follows_tickets(names: [Text], weights: [Int], lottery: Lottery) -> Bool {
+pub spec fn follows_tickets(household_names: [Text], weights: [Int], lottery: Lottery) -> Bool {
   opaque
-  weights.size == names.size
+  weights.size == household_names.size
     and weights.all(weight => weight >= 1)
-    and every later in 0..names.size {
+    and every later in 0..household_names.size {
       every earlier in 0..later {
-        lottery.lowest_ticket(names[earlier], weights[earlier])
-          <= lottery.lowest_ticket(names[later], weights[later])
+        lottery.lowest_ticket(household_names[earlier], weights[earlier])
+          <= lottery.lowest_ticket(household_names[later], weights[later])
       }
     }
 }

@@ -51,7 +51,7 @@ pub type Draw {
   line: Lineup,
   positions: Map<Text, Size>,
   struck: Set<Text> = Set(),  // These households have been struck out.
-  points: List<Time>,  // These are when the first offers were out, and when each round ended.
+  round_ends: List<Time>,     // When each round ended. The first offers count as round 0.
 }
   // No variant has more offers open or paid than its stock, and the rest of that is free.
   claim every variant: Variant {
@@ -86,9 +86,9 @@ pub type Draw {
       place.status is not :withdrawn(_) | :struck_out | :at_household_limit
     }
   }
-  claim @points.last() == @line.journal.now()
-  claim every time in @points { time <= @line.journal.now() }
-  claim reruns.never_goes_back(@line, @points)
+  claim @round_ends.last() == @line.journal.now()
+  claim every time in @round_ends { time <= @line.journal.now() }
+  claim reruns.never_goes_back(@line, @round_ends)
   claim every method { remembers_shown_results(old self, self) }
   claim every method {
     every household in old @struck { @struck.has(household) }
@@ -100,10 +100,11 @@ pub type Draw {
       and stored_places_can_become(old @line, @line)
   }
 
-// The draw still knows the results that it had at each earlier point.
+// The draw still knows the results that it had after each earlier round.
 spec fn remembers_shown_results(before: Draw, after: Draw) -> Bool {
-  after.points.size >= before.points.size and every point, time in before.points {
-    after.points[point] == time and results_at(after.line, time) == results_at(before.line, time)
+  after.round_ends.size >= before.round_ends.size and every round, time in before.round_ends {
+    after.round_ends[round] == time
+      and results_at(after.line, time) == results_at(before.line, time)
   }
 }
 
@@ -163,7 +164,7 @@ pub fn Draw.new(release: Release, past: [PastRelease]) -> Draw fails Problem {
   }
 
   claim if succeeds { drawing.starts_fairly(result.line, result.items.stock) }
-  claim if succeeds { result.points.size == 1 }
+  claim if succeeds { result.round_ends.size == 1 }
 
   releases.check_past(past, release.number)
   stock = releases.stock_by_variant(release.stock)
@@ -174,8 +175,8 @@ pub fn Draw.new(release: Release, past: [PastRelease]) -> Draw fails Problem {
   var items = Inventory { listed: stock, stock, free: stock }
   line = drawing.first_offers(places, edit items.free, release.household_limit)
   positions = drawing.positions_by_id(line.places)
-  points: List<Time> = [line.journal.now()]
-  Draw { number: release.number, items, line, positions, points }
+  round_ends: List<Time> = [line.journal.now()]
+  Draw { number: release.number, items, line, positions, round_ends }
 }
 
 // Applies a round's six lists, and then offers all the free items down the drawn order together.
@@ -186,7 +187,7 @@ pub fn Draw.apply(edit self, round: Round) fails Refusal {
   claim terminates
   claim succeeds == rounds.is_allowed(round, old @line.places, old @struck, old @items)
   claim if fails { identical(self, old self) }
-  claim if succeeds { @points.size == (old @points).size + 1 }
+  claim if succeeds { @round_ends.size == (old @round_ends).size + 1 }
 
   // Apart from what the lists say, the only change is that some who were waiting get offers.
   claim if succeeds {
@@ -253,8 +254,8 @@ pub fn Draw.apply(edit self, round: Round) fails Refusal {
   @line.settle(plan.statuses)
   @struck.add_all(plan.struck)
   @line.hand_out(edit @items.free, plan.free.keys())
-  proof reruns.a_round_never_goes_back(old @line, @line, @points)
-  @points.push(@line.journal.now())
+  proof reruns.a_round_never_goes_back(old @line, @line, @round_ends)
+  @round_ends.push(@line.journal.now())
 }
 
 // Records that an entry has paid for its open offer.
@@ -262,7 +263,7 @@ pub fn Draw.mark_paid(edit self, id: Str) fails Refusal {
   claim never panics
   claim succeeds == has_open_offer(old @line.places, id)
   claim if fails { identical(self, old self) }
-  claim if succeeds { @points.size == (old @points).size + 1 }
+  claim if succeeds { @round_ends.size == (old @round_ends).size + 1 }
 
   // That offer becomes paid, and nothing else changes.
   claim if succeeds {
@@ -285,7 +286,7 @@ pub fn Draw.pass_on(edit self, unpaid: [Text]) fails Refusal {
   claim terminates
   claim succeeds == every id in unpaid { has_open_offer(old @line.places, id) }
   claim if fails { identical(self, old self) }
-  claim if succeeds { @points.size == (old @points).size + 1 }
+  claim if succeeds { @round_ends.size == (old @round_ends).size + 1 }
 
   // Those offers become unpaid, and the only other change is that some who were waiting get offers.
   claim if succeeds {
@@ -373,16 +374,16 @@ pub fn Draw.stock_counts(self) -> List<StockCount> {
 pub fn Draw.check_sent(self, sent: [EntryResult]) fails Conflict {
   claim never panics
   claim terminates
-  claim succeeds == any time in @points { results_at(@line, time) == sent }
+  claim succeeds == any time in @round_ends { results_at(@line, time) == sent }
   claim if succeeds { reruns.follows(sent, @results()) }
   claim if fails Conflict(conflict) {
     if reruns.follows(sent, @results()) {
-      any point, time in @points {
-        reruns.is_earliest(point, sent, @line, @points)
+      any round, time in @round_ends {
+        reruns.is_earliest_round(round, sent, @line, @round_ends)
           and reruns.is_first_difference(conflict, sent, results_at(@line, time))
       }
     } else {
-      reruns.is_first(conflict, sent, @results())
+      reruns.is_first_not_following(conflict, sent, @results())
     }
   }
 
@@ -394,8 +395,8 @@ pub fn Draw.check_sent(self, sent: [EntryResult]) fails Conflict {
     }
   }
 
-  if reruns.first_conflict(sent, @results()) is some(conflict) { fail conflict }
-  if reruns.first_difference(sent, @line, @points) is some(conflict) { fail conflict }
+  if reruns.conflict_with_latest(sent, @results()) is some(conflict) { fail conflict }
+  if reruns.conflict_with_earliest(sent, @line, @round_ends) is some(conflict) { fail conflict }
 }
 
 // Returns what later draws need to know of this one, once no offer is open.

@@ -5,6 +5,10 @@ import unicode
 // Something that ties together all who share it. An address never matches a token.
 pub type Link = address(Text) | payment_token(Text)
 
+// No List is longer than this, though the lists in a proof may be. `are_tied` is about groupings
+// that are Lists, so a lemma that builds one has to require this of its size.
+pub const max_list_size = 1 << 48
+
 // Returns an entry's links, each in a standard spelling. A blank one is left out, or it would tie
 // strangers together.
 pub fn links_of(address: Str, payment_token: Str) -> List<Link> {
@@ -112,7 +116,7 @@ pub spec fn are_tied(links: [List<Link>], a: Int, b: Int) -> Bool {
 pub proof fn extra_entries_break_no_tie(few: [List<Link>], many: [List<Link>], positions: [Int]) {
   require positions.size == few.size
   require every entry, at in positions { 0 <= at < many.size and many[at] == few[entry] }
-  require few.size <= 1 << 48
+  require few.size <= max_list_size
   claim every a in 0..few.size {
     every b in 0..few.size {
       if are_tied(few, a, b) { are_tied(many, positions[a], positions[b]) }
@@ -126,7 +130,7 @@ pub proof fn extra_entries_break_no_tie(few: [List<Link>], many: [List<Link>], p
 
 pub proof fn order_changes_no_tie(links: [List<Link>], order: [Int]) {
   require is_permutation(order, range_list(0, links.size))
-  require links.size <= 1 << 48
+  require links.size <= max_list_size
   claim every a in 0..order.size {
     every b in 0..order.size {
       are_tied(order.map(at => links[at]), a, b) == are_tied(links, order[a], order[b])

@@ -1,7 +1,7 @@
 // What each change to a lineup replaced, so that earlier results can be read without a replay.
 import ./lineup { Status }
 
-// A point in a draw, given as the number of changes that came before it.
+// A time in a draw is the number of changes that came before it. One round may make many.
 pub type Time = Size
 
 pub type Journal {

@@ -72,12 +72,12 @@ pub spec fn entries_in(places: [Place]) -> [Entry] { places.map(place => place.e
 pub spec fn weights_in(places: [Place]) -> [Int] { places.map(place => place.weight) }
 
 // No stranger comes between two entries of one household.
-pub spec fn stay_together(names: [Text]) -> Bool {
+pub spec fn stay_together(household_names: [Text]) -> Bool {
   opaque
-  every c in 0..names.size {
+  every c in 0..household_names.size {
     every b in 0..c {
       every a in 0..b {
-        if names[a] == names[c] { names[b] == names[c] }
+        if household_names[a] == household_names[c] { household_names[b] == household_names[c] }
       }
     }
   }

@@ -9,6 +9,8 @@ pub data Conflict {
   place: Int,  // Places count from 1.
   id: Text,    // This is the sent result's id, or the draw's if the sent results have ended.
   sent: EntryResult?,
+  // Despite its name, this may be an earlier round's result. If the latest results follow from
+  // those sent, it's from the earliest round whose results do.
   now: EntryResult?,
 }
 
@@ -56,7 +58,11 @@ spec fn follows_at(sent: [EntryResult], now: [EntryResult], at: Int) -> Bool {
 }
 
 // It's at the first place that doesn't follow, and holds what each side has there.
-pub spec fn is_first(conflict: Conflict, sent: [EntryResult], now: [EntryResult]) -> Bool {
+pub spec fn is_first_not_following(
+  conflict: Conflict,
+  sent: [EntryResult],
+  now: [EntryResult],
+) -> Bool {
   at = conflict.place - 1
   not follows_at(sent, now, at)
     and (every earlier in 0..at { follows_at(sent, now, earlier) })
@@ -65,9 +71,10 @@ pub spec fn is_first(conflict: Conflict, sent: [EntryResult], now: [EntryResult]
     and (conflict.sent else conflict.now)?.id == conflict.id
 }
 
-pub fn first_conflict(sent: [EntryResult], now: [EntryResult]) -> Conflict? {
+// Compares `sent` with the draw's latest results, which have to follow from it.
+pub fn conflict_with_latest(sent: [EntryResult], now: [EntryResult]) -> Conflict? {
   claim (result is none) == follows(sent, now)
-  claim if result is some(conflict) { is_first(conflict, sent, now) }
+  claim if result is some(conflict) { is_first_not_following(conflict, sent, now) }
 
   for at, was in sent {
     if now.get(at) is some(row) and shown_result_follows(was, row) { continue }
@@ -112,21 +119,27 @@ pub spec fn sent_offer_is_stored(sent: Status, stored: Status) -> Bool {
   }
 }
 
-// The results at each of these times follow from those at the times before it.
-pub spec fn never_goes_back(line: Lineup, times: [Time]) -> Bool {
+// Each round's results follow from those of the rounds before it.
+pub spec fn never_goes_back(line: Lineup, round_ends: [Time]) -> Bool {
   opaque
-  every later in 0..times.size {
+  every later in 0..round_ends.size {
     every earlier in 0..=later {
-      follows(results_at(line, times[earlier]), results_at(line, times[later]))
+      follows(results_at(line, round_ends[earlier]), results_at(line, round_ends[later]))
     }
   }
 }
 
-// The results follow from those sent at this point, and at none before it.
-pub spec fn is_earliest(point: Int, sent: [EntryResult], line: Lineup, times: [Time]) -> Bool {
-  0 <= point < times.size
-    and follows(sent, results_at(line, times[point]))
-    and every earlier in 0..point { not follows(sent, results_at(line, times[earlier])) }
+// The results follow from those sent after this round, and after none before it. A round is an
+// index into `round_ends`, so 0 is the first offers.
+pub spec fn is_earliest_round(
+  round: Int,
+  sent: [EntryResult],
+  line: Lineup,
+  round_ends: [Time],
+) -> Bool {
+  0 <= round < round_ends.size
+    and follows(sent, results_at(line, round_ends[round]))
+    and every earlier in 0..round { not follows(sent, results_at(line, round_ends[earlier])) }
 }
 
 // It's at the first place that differs at all, and holds what each side has there.
@@ -144,21 +157,21 @@ pub spec fn is_first_difference(
 }
 
 // Compares `sent` with the earliest results that follow from it. No result ever goes back, so if it
-// isn't those, it isn't the results at any of these times.
-pub fn first_difference(sent: [EntryResult], line: Lineup, times: [Time]) -> Conflict? {
-  proved require never_goes_back(line, times)
-  proved require times.last() is some(last) and follows(sent, results_at(line, last))
-  claim (result is none) == any time in times { results_at(line, time) == sent }
+// isn't those, it isn't the results of any round.
+pub fn conflict_with_earliest(sent: [EntryResult], line: Lineup, round_ends: [Time]) -> Conflict? {
+  proved require never_goes_back(line, round_ends)
+  proved require round_ends.last() is some(last) and follows(sent, results_at(line, last))
+  claim (result is none) == any time in round_ends { results_at(line, time) == sent }
   claim if result is some(conflict) {
-    any point, time in times {
-      is_earliest(point, sent, line, times)
+    any round, time in round_ends {
+      is_earliest_round(round, sent, line, round_ends)
         and is_first_difference(conflict, sent, results_at(line, time))
     }
   }
 
-  point = earliest_point(sent, line, times)
+  round = earliest_round(sent, line, round_ends)
   for at, was in sent {
-    status = line.shown_at(at, times[point])
+    status = line.shown_at(at, round_ends[round])
     if status == was.status { continue }
     return Conflict { place: at + 1, id: was.id, sent: was, now: EntryResult { ..was, status } }
   }
@@ -166,30 +179,33 @@ pub fn first_difference(sent: [EntryResult], line: Lineup, times: [Time]) -> Con
   none
 }
 
-// A place that follows goes on following, so this takes one pass over the places and the times.
-fn earliest_point(sent: [EntryResult], line: Lineup, times: [Time]) -> Size {
-  proved require never_goes_back(line, times)
-  proved require times.last() is some(last) and follows(sent, results_at(line, last))
-  claim is_earliest(result, sent, line, times)
+// A place that follows goes on following, so this takes one pass over the places and the rounds.
+fn earliest_round(sent: [EntryResult], line: Lineup, round_ends: [Time]) -> Size {
+  proved require never_goes_back(line, round_ends)
+  proved require round_ends.last() is some(last) and follows(sent, results_at(line, last))
+  claim is_earliest_round(result, sent, line, round_ends)
 
-  var point: Size = 0
+  var round: Size = 0
   for at, was in sent {
-    invariant point < times.size
-    invariant every earlier in 0..point { not follows(sent, results_at(line, times[earlier])) }
-    invariant every done in 0..at { follows_at(sent, results_at(line, times[point]), done) }
+    invariant round < round_ends.size
+    invariant every earlier in 0..round { not follows(sent, results_at(line, round_ends[earlier])) }
+    invariant every done in 0..at { follows_at(sent, results_at(line, round_ends[round]), done) }
 
-    while not shown_status_follows(was.status, line.shown_at(at, times[point])) {
-      decreases times.size - point
-      invariant point < times.size
-      invariant every earlier in 0..point { not follows(sent, results_at(line, times[earlier])) }
-      invariant every done in 0..at { follows_at(sent, results_at(line, times[point]), done) }
+    while not shown_status_follows(was.status, line.shown_at(at, round_ends[round])) {
+      decreases round_ends.size - round
+      invariant round < round_ends.size
+      invariant every earlier in 0..round {
+        not follows(sent, results_at(line, round_ends[earlier]))
+      }
 
-      prove not follows_at(sent, results_at(line, times[point]), at)
-      prove point + 1 < times.size
-      prove follows(results_at(line, times[point]), results_at(line, times[point + 1]))
-      point += 1
+      invariant every done in 0..at { follows_at(sent, results_at(line, round_ends[round]), done) }
+
+      prove not follows_at(sent, results_at(line, round_ends[round]), at)
+      prove round + 1 < round_ends.size
+      prove follows(results_at(line, round_ends[round]), results_at(line, round_ends[round + 1]))
+      round += 1
     }
   }
 
-  point
+  round
 }

@@ -9,7 +9,7 @@ fn row_of(id: Str, status: Status = :waiting) -> EntryResult {
 fn rows_of(ids: Str) -> List<EntryResult> { ids.words().map(id => row_of(id)) }
 
 fn is_accepted(was: Status, now: Status) -> Bool {
-  first_conflict([row_of("a", was)], [row_of("a", now)]) is none
+  conflict_with_latest([row_of("a", was)], [row_of("a", now)]) is none
 }
 
 test "what each result may become" {
@@ -52,7 +52,7 @@ test "a place keeps its id, its household and its weight" {
     EntryResult { ..was, weight: 3 },
   )
 
-  expect first_conflict([row_of("a"), was], [row_of("a"), now])
+  expect conflict_with_latest([row_of("a"), was], [row_of("a"), now])
     == Conflict { place: 2, id: "b", sent: was, now }
 }
 
@@ -66,9 +66,9 @@ test "an entry that's moved, added or removed conflicts at the first place that 
     ("a", "", 1, "a"),
   )
 
-  expect first_conflict(rows_of(sent), rows_of(now)) is some(conflict)
+  expect conflict_with_latest(rows_of(sent), rows_of(now)) is some(conflict)
     and conflict.place == place
     and conflict.id == id
 }
 
-expect first_conflict([], []) is none
+expect conflict_with_latest([], []) is none

@@ -57,7 +57,8 @@ pub proof fn only_first_offers_are_accepted_at_first(
 
 pub proof fn a_round_adds_only_its_own_results(before: Draw, after: Draw, sent: [EntryResult]) {
   // `apply`, `mark_paid` and `pass_on` claim this when they succeed.
-  require remembers_shown_results(before, after) and after.points.size == before.points.size + 1
+  require remembers_shown_results(before, after)
+    and after.round_ends.size == before.round_ends.size + 1
   claim if after.check_sent(sent) succeeds and sent != after.results() {
     before.check_sent(sent) succeeds
   }

@@ -8,7 +8,7 @@ proof fn order_changes_no_weight(
   past: [PastRelease],
   count: Int,
 ) {
-  require entries.size <= 1 << 48
+  require entries.size <= households.max_list_size
   require is_permutation(order, range_list(0, entries.size))
   require is_weighted(entries, weights, past, count)
   claim is_weighted(order.map(at => entries[at]), order.map(at => weights[at]), past, count)

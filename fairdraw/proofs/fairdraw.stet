@@ -2,7 +2,7 @@
 part of fairdraw
 
 proof fn weights_only_fall(few: List<Place>, many: List<Place>, past: [PastRelease], count: Int) {
-  require few.size <= 1 << 48
+  require few.size <= households.max_list_size
   require is_weighted(entries_in(few), weights_in(few), past, count)
   require is_weighted(entries_in(many), weights_in(many), past, count)
   require every entry in entries_in(few) { entries_in(many).has(entry) }

@@ -1,22 +1,22 @@
 // Why each round's results follow from those of every round before it.
 part of reruns
 
-pub proof fn a_round_never_goes_back(before: Lineup, after: Lineup, points: [Time]) {
+pub proof fn a_round_never_goes_back(before: Lineup, after: Lineup, round_ends: [Time]) {
   require stored_places_can_become(before, after) and lineup.remembers(before, after)
-  require points.last() == before.journal.now()
-  require every time in points { time <= before.journal.now() }
-  require never_goes_back(before, points)
+  require round_ends.last() == before.journal.now()
+  require every time in round_ends { time <= before.journal.now() }
+  require never_goes_back(before, round_ends)
   claim after.journal.now() >= before.journal.now()
-  claim every time in points { results_at(after, time) == results_at(before, time) }
-  claim never_goes_back(after, points + [after.journal.now()])
+  claim every time in round_ends { results_at(after, time) == results_at(before, time) }
+  claim never_goes_back(after, round_ends + [after.journal.now()])
 
-  prove every time in points { results_at(after, time) == results_at(before, time) }
+  prove every time in round_ends { results_at(after, time) == results_at(before, time) }
 
   was = results_at(before, before.journal.now())
   now = results_at(after, after.journal.now())
   later_results_follow(before, after)
   prove follows(now, now)
-  prove every time in points { follows(results_at(after, time), now) } by {
+  prove every time in round_ends { follows(results_at(after, time), now) } by {
     following_carries_over(results_at(before, time), was, now)
   }
 }
