@@ -117,6 +117,9 @@ pub fn drawn_places(
   proof households.order_changes_no_tie(links, drawn)
   prove weights_in(places) == drawn.map(at => weights[at])
   proof order_changes_no_weight(entries, weights, drawn, past, recent_releases)
+  spec household_names = household_of.map(first => ids[first])
+  prove households_in(places) == drawn.map(at => household_names[at])
+  proof order_changes_no_name(entries, household_names, drawn)
   prove every a in 0..places.size {
     every b in 0..places.size {
       (places[a].household == places[b].household)

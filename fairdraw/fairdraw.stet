@@ -312,7 +312,14 @@ pub fn Draw.pass_on(edit self, unpaid: [Text]) fails Refusal {
     }
   }
 
-  @apply(Round { unpaid })
+  round = Round { unpaid }
+
+  // Lapses hold no more items than before, so the stock can't be why it's refused.
+  prove every variant: Variant {
+    held(rounds.after_all_lists(round, @line.places), variant) <= held(@line.places, variant)
+  }
+
+  @apply(round)
 }
 
 // Returns a result for every entry, in the order drawn.

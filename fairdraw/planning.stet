@@ -132,8 +132,8 @@ fn Plan.strike(edit self, round: Round, start: Start) {
 fn Plan.strike_household(edit self, named: Size, start: Start) {
   require named < start.places.size
   proved require stay_together(households_in(start.places))
-  proved require changes_no_stored_offer(start.places, @statuses) and @adds_up([], start)
-  claim changes_no_stored_offer(start.places, @statuses) and @adds_up([], start)
+  proved require @is_sound(start)
+  claim @is_sound(start)
   claim every at, place in start.places {
     is_mate = place.household == start.places[named].household
     @status_at(at, start) == struck_if((old self).status_at(at, start), is_mate)
@@ -149,7 +149,7 @@ fn Plan.strike_household(edit self, named: Size, start: Start) {
   }
 
   for at in first..places.size {
-    invariant changes_no_stored_offer(places, @statuses) and @adds_up([], start)
+    invariant @is_sound(start)
     invariant every each, place in places {
       @status_at(each, start)
         == struck_if((old self).status_at(each, start), each < at and place.household == household)
@@ -233,9 +233,7 @@ fn Plan.pay_late(edit self, round: Round, start: Start) {
     household = start.places[at].household
     if start.struck.has(household) or @struck.has(household) { fail Refusal.household_struck(id) }
 
-    spec so_far = settled(start.places, @statuses)
-    spec next = so_far.with_item_at(at, Place { ..so_far[at], status: :paid(variant) })
-    prove held(before_offers, variant) >= held(next, variant)
+    proof late_payment_takes_an_item(round.late, before_late, settled(start.places, @statuses), at)
     if @free_of(variant, start) == 0 { fail Refusal.none_free(id, variant) }
     @set_status(at, :paid(variant), start)
   }
@@ -243,6 +241,20 @@ fn Plan.pay_late(edit self, round: Round, start: Start) {
 
 // Changes a place's status, and frees its item or takes one back to match.
 fn Plan.set_status(edit self, at: Size, take status: Status, start: Start) {
+  require at < start.places.size
+  spec was = (old self).status_at(at, start)
+  spec now = old status
+  proved require now.offer() == was.offer() and now is not :offered(_)
+  proved require was is :waiting | :offered(_) | :paid(_) | :unpaid(_)
+  proved require if was is :unpaid(item) { @free_of(item, start) > 0 } else { @adds_up([], start) }
+  claim every each: Size {
+    @statuses.get(each) == if each == at { some(now) } else { (old @statuses).get(each) }
+  }
+
+  claim identical(@struck, old @struck)
+  claim if was is :offered(_) and now is :paid(_) { identical(@free, old @free) }
+  claim every item: Variant { @total_of(item, start) == (old self).total_of(item, start) }
+
   match (@status_at(at, start), status) {
     (:offered(item) | :paid(item), :unpaid(_) | :refunded(_) | :withdrawn(_)) =>
       @free[item] = @free_of(item, start) + 1
@@ -250,7 +262,10 @@ fn Plan.set_status(edit self, at: Size, take status: Status, start: Start) {
     else => {}
   }
 
+  spec before = settled(start.places, @statuses)
   @statuses[at] = status
+  prove settled(start.places, @statuses)
+    == before.with_item_at(at, Place { ..before[at], status: now })
 }
 
 fn Plan.status_at(self, at: Size, start: Start) -> Status {

@@ -1,5 +1,17 @@
-// Why weights that were found in the order of the ids are still right in the drawn order.
+// Why names and weights that were found in the order of the ids are still right in the drawn order.
 part of drawing
+
+proof fn order_changes_no_name(entries: [Entry], household_names: [Text], order: [Int]) {
+  require is_permutation(order, range_list(0, entries.size))
+  require is_named(entries, household_names)
+  claim is_named(order.map(at => entries[at]), order.map(at => household_names[at]))
+
+  moved = order.map(at => entries[at])
+  moved_names = order.map(at => household_names[at])
+  prove every b in 0..entries.size {
+    order.find(b) is some(at) and moved[at] == entries[b] and moved_names[at] == household_names[b]
+  }
+}
 
 proof fn order_changes_no_weight(
   entries: [Entry],
