@@ -3,15 +3,11 @@
 //
 // It saves nothing. Each run works the draw out again from the files that it's given.
 import cli
-import fairdraw { Draw, EntryResult, PastRelease, Release, Round, StockCount }
+import fairdraw { Draw, EntryResult, PastRelease, Release, Round }
 import io
 import json { Json }
-import printf
 import system
-import unicode
-
-// A wider cell doesn't widen its column of results, or one entrant could pad out every row.
-const max_column_width = 80
+import ./tables { results_table, stock_table }
 
 // Draws the buyers for a limited release. RELEASE is a JSON file with its stock, entries and seed.
 data Options {
@@ -73,57 +69,6 @@ fn final_record(draw: Draw) -> PastRelease {
   draw.record() catch open {
     fail BadInput { message: "it's too early for the record: {open}" }
   }
-}
-
-fn results_table(results: [EntryResult]) -> Text {
-  var rows: List<List<Text>> = [["place", "entry", "household", "weight", "result"]]
-  for at, row in results {
-    status = printable("{row.status}")
-    rows.push(["{at + 1}", printable(row.id), printable(row.household), "{row.weight}", status])
-  }
-
-  widths = List.filled_by(4, column => column_width(rows, column))
-  var text = ""
-  for row in rows {
-    place = unicode.pad_start(row[0], widths[0])
-    id = unicode.pad_end(row[1], widths[1])
-    household = unicode.pad_end(row[2], widths[2])
-    weight = unicode.pad_start(row[3], widths[3])
-    text.add("{place}  {id}  {household}  {weight}  {row[4]}\n")
-  }
-
-  text
-}
-
-fn column_width(rows: [List<Text>], column: Int) -> Int {
-  var widest = 0
-  for row in rows {
-    width = unicode.display_width(row[column])
-    if width <= max_column_width { widest = max(widest, width) }
-  }
-
-  widest
-}
-
-// Makes a cell safe to print, as `unicode.format_table` does. That leaves out these invisible
-// marks, which are common in Hebrew and Arabic.
-fn printable(cell: Str) -> Text {
-  var visible = ""
-  for char in cell.chars {
-    if char is not '\u{61c}' | '\u{200e}' | '\u{200f}' { visible.push_char(char) }
-  }
-
-  printf.replace_control_chars(visible)
-}
-
-fn stock_table(counts: [StockCount]) -> Text {
-  var rows: List<List<Text>> = [["size", "color", "stock", "paid", "open", "free", "waiting"]]
-  for row in counts {
-    numbers = [row.stock, row.paid, row.open, row.free, row.waiting]
-    rows.push([row.size, row.color] + numbers.map(number => "{number}"))
-  }
-
-  unicode.format_table(rows, [:left, :left, :right, :right, :right, :right, :right])
 }
 
 fn main() -> u8 {
