@@ -5,6 +5,13 @@ const example_release: Str = embed "../example/release.json"
 const example_past: Str = embed "../example/past-11.json"
 const example_payments: Str = embed "../example/payments.json"
 
+// These are rounds for the example, whose first offers go to cy, bo2 and ann. In its own two
+// rounds, ann and cy pay, and bo2's item passes to dee.
+const example_rounds: Str = example_payments.trim().trim_prefix("[").trim_suffix("]")
+const all_pay = `{"paid": ["ann", "bo2", "cy"]}`
+const two_lapses = `{"unpaid": ["bo2"]}, {"unpaid": ["ann"]}`
+const ann_is_late = `{"late": ["ann"]}`
+
 fn with_example(scene: fn()) {
   scenarios.run(
     main,
@@ -14,8 +21,69 @@ fn with_example(scene: fn()) {
   )
 }
 
+// Adds the example's payments, and its results before them ("first") and after them ("last").
+fn with_sent_results(scene: fn()) {
+  with_example(() => {
+    write_file("rounds", example_payments)
+    write_file("first", run_command("release --past past --print json").stdout)
+    write_file("last", run_command("release --past past --payments rounds --print json").stdout)
+    scene()
+  })
+}
+
+fn change_release(change: fn(edit Release)) {
+  var release = json.decode_strict<Release>(example_release)
+  change(edit release)
+  write_file("release", json.encode(release))
+}
+
 fn refusal(message: Str) -> CommandResult {
   CommandResult { exit_code: 2, stderr: "fairdraw: {message}\n" }
+}
+
+// Runs the example with these rounds as its payments.
+fn run_rounds(rounds: [Str], options: Str = "") -> CommandResult {
+  write_file("payments", "[{rounds.join(",")}]")
+  run_command("release --past past --payments payments {options}")
+}
+
+fn rows_after(rounds: [Str]) -> List<EntryResult> {
+  json.decode_strict<List<EntryResult>>(run_rounds(rounds, "--print json").stdout)
+}
+
+// Returns these entries' results after the rounds, as the table words them.
+fn results_after(rounds: [Str], ids: Str) -> List<Text> {
+  by_id = Map.of(rows_after(rounds), row => (row.id, row.status))
+  ids.words().map(id => "{by_id[id]}")
+}
+
+// Returns each entry's id, weight and result, in the drawn order.
+fn first_offers() -> List<Text> {
+  rows_after([]).map(row => "{row.id} {row.weight} {row.status}")
+}
+
+fn stock_after(rounds: [Str]) -> List<Text> {
+  run_rounds(rounds, "--print stock").stdout.lines()[1..].map(line => line.words().list().join(" "))
+}
+
+fn json_status(results: Str, place: Int) -> Text {
+  json.parse(results).root().item(place - 1).at("status").json().words().list().join("")
+}
+
+// Returns the outcomes in the record that these rounds give, in the drawn order.
+fn outcomes_after(rounds: [Str]) -> List<Text> {
+  record = json.decode_strict<PastRelease>(run_rounds(rounds, "--print record").stdout)
+  expect record.number == 12
+  record.results.map(past => "{past.outcome.name}")
+}
+
+// Returns an entry's weight in the next release, given the record of these rounds.
+fn next_weight(rounds: [Str], id: Str) -> Int? {
+  write_file("record", run_rounds(rounds, "--print record").stdout)
+  write_file("next", example_release.replace(`"number": 12`, `"number": 13`))
+  printed = run_command("next --past past --past record --print json").stdout
+  expect run_command("next --past record --past past --print json").stdout == printed
+  json.decode_strict<List<EntryResult>>(printed).first_where(row => row.id == id)?.weight
 }
 
 test "the example's first offers" with scenarios {
@@ -50,23 +118,21 @@ test "each round's unpaid offers pass down the order" with scenarios {
     """
 
   with_example(() => {
-    write_file("rounds", `[{"paid": ["ann"], "unpaid": ["bo2"]}, {}, {"unpaid": ["dee"]}]`)
-    expect run_command("release --past past --payments rounds")
+    expect run_rounds([`{"paid": ["ann"], "unpaid": ["bo2"]}`, `{}`, `{"unpaid": ["dee"]}`])
       == CommandResult { stdout: "{expected}\n" }
   })
 }
 
 test "a round can only settle offers that were open when it began" with scenarios {
   (rounds, message) = each(
-    (`[{"paid": ["zed"]}]`, "round 1: no entry has the id zed"),
-    (`[{"paid": ["cy"], "unpaid": ["cy"]}]`, "round 1: entry cy has no open offer"),
-    (`[{"paid": ["dee"], "unpaid": ["cy"]}]`, "round 1: entry dee has no open offer"),
-    (`[{"unpaid": ["cy"]}, {"paid": ["cy"]}]`, "round 2: entry cy has no open offer"),
+    (`{"paid": ["zed"]}`, "round 1: no entry has the id zed"),
+    (`{"paid": ["cy"], "unpaid": ["cy"]}`, "round 1: entry cy has no open offer"),
+    (`{"paid": ["dee"], "unpaid": ["cy"]}`, "round 1: entry dee has no open offer"),
+    (`{"unpaid": ["cy"]}, {"paid": ["cy"]}`, "round 2: entry cy has no open offer"),
   )
 
   with_example(() => {
-    write_file("rounds", rounds)
-    expect run_command("release --past past --payments rounds") == refusal("payments, {message}")
+    expect run_rounds([rounds]) == refusal("payments, {message}")
   })
 }
 
@@ -81,21 +147,14 @@ test "the JSON has every result, and no address or token" with scenarios {
 }
 
 test "a printed record serves as the next release's past" with scenarios {
-  with_example(() => {
-    write_file("record", run_rounds([all_pay], "--print record").stdout)
-    write_file("next", example_release.replace(`"number": 12`, `"number": 13`))
-    expect run_command("next --past record --past past").stdout.contains("dee    dee             3")
-  })
+  with_example(() => { expect next_weight([all_pay], "dee") == 3 })
 }
 
 test "a printed record counts an offer that was passed on, and one that went unpaid"
     with scenarios {
+  rounds = [`{"paid": ["ann"], "unpaid": ["bo2"]}`, `{"paid": ["cy", "dee"]}`]
   with_example(() => {
-    write_file("rounds", `[{"paid": ["ann"], "unpaid": ["bo2"]}, {"paid": ["cy", "dee"]}]`)
-    output = run_command("release --past past --payments rounds --print record").stdout
-    record = json.decode_strict<PastRelease>(output)
-    expect record.number == 12
-    expect record.results.map(past => past.outcome.name).join(" ")
+    expect outcomes_after(rounds).join(" ")
       == "offered offered lost lost offered offered ineligible lost"
   })
 }
@@ -140,22 +199,6 @@ test "a damaged release is either drawn or refused" (position: u16, byte: u8) wi
     write_file("release", damaged)
     expect run_command("release").exit_code is 0 | 2
   })
-}
-
-// Adds the example's payments, and its results before them ("first") and after them ("last").
-fn with_sent_results(scene: fn()) {
-  with_example(() => {
-    write_file("rounds", example_payments)
-    write_file("first", run_command("release --past past --print json").stdout)
-    write_file("last", run_command("release --past past --payments rounds --print json").stdout)
-    scene()
-  })
-}
-
-fn change_release(change: fn(edit Release)) {
-  var release = json.decode_strict<Release>(example_release)
-  change(edit release)
-  write_file("release", json.encode(release))
 }
 
 fn conflict_at(place: Str, sent: Str, now: Str) -> CommandResult {
@@ -214,8 +257,7 @@ test "a rerun that forgets the payments is refused" with scenarios {
 
 test "a rerun that has an unpaid offer paid is refused if its item had passed on" with scenarios {
   with_sent_results(() => {
-    write_file("rounds", `[{"paid": ["ann", "bo2", "cy"]}]`)
-    expect run_command("release --past past --payments rounds --sent last") == conflict_at(
+    expect run_rounds([all_pay], "--sent last") == conflict_at(
       "last at place 6, dee",
       sent: "dee (household dee, weight 2, offered M moss)",
       now: "dee (household dee, weight 2, waiting)",
@@ -266,8 +308,7 @@ test "sent results that end early are refused at the draw's next entry" with sce
   )
 
   with_example(() => {
-    first = run_command("release --past past --print json").stdout
-    write_file("short", json.encode(json.decode_strict<List<EntryResult>>(first)[..size]))
+    write_file("short", json.encode(rows_after([])[..size]))
     expect run_command("release --past past --sent short")
       == conflict_at("short at {place}", sent: "no entry", now: now)
   })
@@ -341,14 +382,6 @@ test "results that were printed before there was a --sent are accepted" with sce
   })
 }
 
-// Runs the example with these rounds as its payments.
-fn run_rounds(rounds: [Str], options: Str = "") -> CommandResult {
-  write_file("news", "[{rounds.join(",")}]")
-  run_command("release --past past --payments news {options}")
-}
-
-const two_rounds = `{"paid": ["ann"], "unpaid": ["bo2"]}, {"paid": ["cy"]}`
-
 test "a refunded item passes down the order, and a rerun can't forget the refund" with scenarios {
   expected = """
     place  entry  household  weight  result
@@ -362,7 +395,7 @@ test "a refunded item passes down the order, and a rerun can't forget the refund
         8  eli    eli             1  offered M moss
     """
 
-  rounds = [two_rounds, `{"refunded": ["cy"]}`]
+  rounds = [example_rounds, `{"refunded": ["cy"]}`]
   with_sent_results(() => {
     for options in ["", "--sent first", "--sent last"] {
       expect run_rounds(rounds, options) == CommandResult { stdout: "{expected}\n" }
@@ -371,16 +404,12 @@ test "a refunded item passes down the order, and a rerun can't forget the refund
     printed = run_rounds(rounds, "--print json").stdout
     expect json_status(printed, place: 1) == `{"refunded":{"size":"M","color":"moss"}}`
     write_file("sent", printed)
-    expect run_rounds([two_rounds], "--sent sent") == conflict_at(
+    expect run_rounds([example_rounds], "--sent sent") == conflict_at(
       "sent at place 1, cy",
       sent: "cy (household cy, weight 1, refunded for M moss)",
       now: "cy (household cy, weight 1, paid for M moss)",
     )
   })
-}
-
-fn json_status(results: Str, place: Int) -> Text {
-  json.parse(results).root().item(place - 1).at("status").json().words().list().join("")
 }
 
 test "a strike withdraws a household's offer, and a rerun can't forget it" with scenarios {
@@ -417,13 +446,6 @@ test "a strike withdraws a household's offer, and a rerun can't forget it" with 
   })
 }
 
-// Returns these entries' results after the rounds, as the table words them.
-fn results_after(rounds: [Str], ids: Str) -> List<Text> {
-  results = json.decode_strict<List<EntryResult>>(run_rounds(rounds, "--print json").stdout)
-  by_id = Map.of(results, row => (row.id, row.status))
-  ids.words().map(id => "{by_id[id]}")
-}
-
 test "a payment stands when its household is struck out" with scenarios {
   with_example(() => {
     expect results_after([`{"paid": ["bo2"], "struck": ["bo"]}`], "bo2 bo bo3 dee eli")
@@ -453,13 +475,9 @@ test "the stock's table leaves those at the household limit out of the waiting" 
   })
 }
 
-fn stock_after(rounds: [Str]) -> List<Text> {
-  run_rounds(rounds, "--print stock").stdout.lines()[1..].map(line => line.words().list().join(" "))
-}
-
 test "a refunded item can be written off before anyone is offered it" with scenarios {
   rounds = [
-    two_rounds,
+    example_rounds,
     `{"refunded": ["cy", "ann"], "stock": [{"size": "M", "color": "moss", "change": -1}]}`,
   ]
   with_example(() => {
@@ -521,9 +539,6 @@ test "a change has to be given, and to be a whole number" with scenarios {
     expect run.exit_code == 2 and run.stdout == "" and run.stderr.contains("stock[0].change")
   })
 }
-
-const two_lapses = `{"unpaid": ["bo2"]}, {"unpaid": ["ann"]}`
-const ann_is_late = `{"late": ["ann"]}`
 
 test "a late payment is shown and counted as paid, and changes nothing else" with scenarios {
   rounds = [two_lapses, ann_is_late]
@@ -674,22 +689,6 @@ test "a rerun can't move an id from unpaid to paid, though nobody else had its i
   })
 }
 
-const all_pay = `{"paid": ["ann", "bo2", "cy"]}`
-
-// Returns the outcomes in the record that these rounds give, in the drawn order.
-fn outcomes_after(rounds: [Str]) -> List<Text> {
-  record = json.decode_strict<PastRelease>(run_rounds(rounds, "--print record").stdout)
-  record.results.map(past => "{past.outcome.name}")
-}
-
-// Returns an entry's weight in the next release, given the record of these rounds.
-fn next_weight(rounds: [Str], id: Str) -> Int? {
-  write_file("record", run_rounds(rounds, "--print record").stdout)
-  write_file("next", example_release.replace(`"number": 12`, `"number": 13`))
-  printed = run_command("next --past past --past record --print json").stdout
-  json.decode_strict<List<EntryResult>>(printed).first_where(row => row.id == id)?.weight
-}
-
 const ann_is_refunded =
   `{"refunded": ["ann"], "stock": [{"size": "L", "color": "rust", "change": -1}]}`
 
@@ -722,11 +721,11 @@ test "a refunded entry's household stays at its limit, and shares the loss" with
 }
 
 test "the record is refused until no offer is open" with scenarios {
-  settled = [two_rounds, `{"paid": ["dee"]}`]
+  settled = [example_rounds, `{"paid": ["dee"]}`]
   with_sent_results(() => {
     expect run_command("release --past past --print record")
       == refusal("it's too early for the record: 3 offers are open, and the first is cy's")
-    expect run_rounds([two_rounds], "--print record")
+    expect run_rounds([example_rounds], "--print record")
       == refusal("it's too early for the record: 1 offer is open, dee's")
     expect outcomes_after(settled).join(" ")
       == "offered offered lost lost offered offered ineligible lost"
@@ -818,12 +817,6 @@ test "an id of 80 columns widens the table, and a wider one only its own row" wi
     expect table_with("z".repeat(80))[0]
       == "place  {"entry".pad_end(80)}  {"household".pad_end(80)}  weight  result"
   })
-}
-
-// Returns each entry's id, weight and result, in the drawn order.
-fn first_offers() -> List<Text> {
-  results = json.decode_strict<List<EntryResult>>(run_rounds([], "--print json").stdout)
-  results.map(row => "{row.id} {row.weight} {row.status}")
 }
 
 test "with a limit of 2, a household takes two items before the next has a turn" with scenarios {
