@@ -2,17 +2,17 @@
 import server/scenarios { CommandResult, run_command, write_file }
 
 const example_release: Str = embed "../example/release.json"
-const example_past: Str = embed "../example/past-11.json"
-const example_payments: Str = embed "../example/payments.json"
+pub const example_past: Str = embed "../example/past-11.json"
+pub const example_payments: Str = embed "../example/payments.json"
 
 // These are rounds for the example, whose first offers go to cy, bo2 and ann. In its own two
 // rounds, ann and cy pay, and bo2's item passes to dee.
-const example_rounds: Str = example_payments.trim().trim_prefix("[").trim_suffix("]")
-const all_pay = `{"paid": ["ann", "bo2", "cy"]}`
-const two_lapses = `{"unpaid": ["bo2"]}, {"unpaid": ["ann"]}`
-const ann_is_late = `{"late": ["ann"]}`
+pub const example_rounds: Str = example_payments.trim().trim_prefix("[").trim_suffix("]")
+pub const all_pay = `{"paid": ["ann", "bo2", "cy"]}`
+pub const two_lapses = `{"unpaid": ["bo2"]}, {"unpaid": ["ann"]}`
+pub const ann_is_late = `{"late": ["ann"]}`
 
-fn with_example(scene: fn()) {
+pub fn with_example(scene: fn()) {
   scenarios.run(
     main,
     autostart: false,
@@ -22,7 +22,7 @@ fn with_example(scene: fn()) {
 }
 
 // Adds the example's payments, and its results before them ("first") and after them ("last").
-fn with_sent_results(scene: fn()) {
+pub fn with_sent_results(scene: fn()) {
   with_example(() => {
     write_file("rounds", example_payments)
     write_file("first", run_command("release --past past --print json").stdout)
@@ -31,23 +31,26 @@ fn with_sent_results(scene: fn()) {
   })
 }
 
-fn change_release(change: fn(edit Release)) {
+pub fn change_release(change: fn(edit Release)) {
   var release = json.decode_strict<Release>(example_release)
   change(edit release)
   write_file("release", json.encode(release))
 }
 
-fn refusal(message: Str) -> CommandResult {
+// Returns each word that `--print` takes.
+pub fn output_names() -> List<Str> { Output.all.map(output => output.name) }
+
+pub fn refusal(message: Str) -> CommandResult {
   CommandResult { exit_code: 2, stderr: "fairdraw: {message}\n" }
 }
 
 // Runs the example with these rounds as its payments.
-fn run_rounds(rounds: [Str], options: Str = "") -> CommandResult {
+pub fn run_rounds(rounds: [Str], options: Str = "") -> CommandResult {
   write_file("payments", "[{rounds.join(",")}]")
   run_command("release --past past --payments payments {options}")
 }
 
-fn rows_after(rounds: [Str]) -> List<EntryResult> {
+pub fn rows_after(rounds: [Str]) -> List<EntryResult> {
   json.decode_strict<List<EntryResult>>(run_rounds(rounds, "--print json").stdout)
 }
 
@@ -66,8 +69,9 @@ fn stock_after(rounds: [Str]) -> List<Text> {
   run_rounds(rounds, "--print stock").stdout.lines()[1..].map(line => line.words().list().join(" "))
 }
 
-fn json_status(results: Str, place: Int) -> Text {
-  json.parse(results).root().item(place - 1).at("status").json().words().list().join("")
+fn json_status(rounds: [Str], place: Int) -> Text {
+  printed = run_rounds(rounds, "--print json").stdout
+  json.parse(printed).root().item(place - 1).at("status").json().words().list().join("")
 }
 
 // Returns the outcomes in the record that these rounds give, in the drawn order.
@@ -201,188 +205,7 @@ test "a damaged release is either drawn or refused" (position: u16, byte: u8) wi
   })
 }
 
-fn conflict_at(place: Str, sent: Str, now: Str) -> CommandResult {
-  refusal("the results don't follow from {place}: sent {sent}, but the draw now gives {now}")
-}
-
-test "results that follow from those sent print as they would without the check" with scenarios {
-  expected = """
-    place  entry  household  weight  result
-        1  cy     cy              1  paid for M moss
-        2  bo2    bo              1  didn't pay for M moss
-        3  bo     bo              1  at the household limit
-        4  bo3    bo              1  at the household limit
-        5  ann    ann             2  paid for L rust
-        6  dee    dee             2  offered M moss
-        7  flo    flo             1  ineligible: none of its choices was stocked
-        8  eli    eli             1  waiting
-    """
-
-  sent = each("first", "last")
-  is_reversed = each(false, true)
-  with_sent_results(() => {
-    if is_reversed { change_release((edit release) => release.entries.reverse()) }
-    command = "release --past past --payments rounds"
-    expect run_command("{command} --sent {sent}") == CommandResult { stdout: "{expected}\n" }
-    for output in Output.all {
-      expect run_command("{command} --sent {sent} --print {output.name}")
-        == run_command("{command} --print {output.name}")
-    }
-  })
-}
-
-test "a rerun that forgets a past file is refused, whatever it would print" with scenarios {
-  (sent, status) = each(("first", "offered L rust"), ("last", "paid for L rust"))
-  with_sent_results(() => {
-    for output in Output.all {
-      expect run_command("release --payments rounds --sent {sent} --print {output.name}")
-        == conflict_at(
-          "{sent} at place 5, ann",
-          sent: "ann (household ann, weight 2, {status})",
-          now: "flo (household flo, weight 1, ineligible: none of its choices was stocked)",
-        )
-    }
-  })
-}
-
-test "a rerun that forgets the payments is refused" with scenarios {
-  with_sent_results(() => {
-    expect run_command("release --past past --sent last") == conflict_at(
-      "last at place 1, cy",
-      sent: "cy (household cy, weight 1, paid for M moss)",
-      now: "cy (household cy, weight 1, offered M moss)",
-    )
-  })
-}
-
-test "a rerun that has an unpaid offer paid is refused if its item had passed on" with scenarios {
-  with_sent_results(() => {
-    expect run_rounds([all_pay], "--sent last") == conflict_at(
-      "last at place 6, dee",
-      sent: "dee (household dee, weight 2, offered M moss)",
-      now: "dee (household dee, weight 2, waiting)",
-    )
-  })
-}
-
-test "more stock is refused if it changes an offer" with scenarios {
-  with_sent_results(() => {
-    change_release((edit release) => release.stock[0].quantity = 3)
-    expect run_command("release --past past --sent first") == conflict_at(
-      "first at place 5, ann",
-      sent: "ann (household ann, weight 2, offered L rust)",
-      now: "ann (household ann, weight 2, offered M moss)",
-    )
-  })
-}
-
-test "more stock for those who wait has to come in a round" with scenarios {
-  with_sent_results(() => {
-    run = run_rounds([`{"stock": [{"size": "L", "color": "rust", "change": 1}]}`], "--sent first")
-    expect run.exit_code == 0 and run.stdout.contains("dee             2  offered L rust")
-
-    change_release((edit release) => release.stock[1].quantity = 2)
-    expect run_command("release --past past --sent first") == conflict_at(
-      "first at place 6, dee",
-      sent: "dee (household dee, weight 2, waiting)",
-      now: "dee (household dee, weight 2, offered L rust)",
-    )
-  })
-}
-
-test "a rerun that has lost an entry is refused" with scenarios {
-  with_sent_results(() => {
-    change_release((edit release) => release.entries.retain(entry => entry.id != "eli"))
-    expect run_command("release --past past --sent first") == conflict_at(
-      "first at place 8, eli",
-      sent: "eli (household eli, weight 1, waiting)",
-      now: "no entry",
-    )
-  })
-}
-
-test "sent results that end early are refused at the draw's next entry" with scenarios {
-  (size, place, now) = each(
-    (7, "place 8, eli", "eli (household eli, weight 1, waiting)"),
-    (0, "place 1, cy", "cy (household cy, weight 1, offered M moss)"),
-  )
-
-  with_example(() => {
-    write_file("short", json.encode(rows_after([])[..size]))
-    expect run_command("release --past past --sent short")
-      == conflict_at("short at {place}", sent: "no entry", now: now)
-  })
-}
-
-test "sent results that are missing or given twice are refused" with scenarios {
-  with_sent_results(() => {
-    expect run_command("release --past past --sent nowhere")
-      == refusal("nowhere: no such file or folder")
-    expect run_command("release --past past --sent first --sent first")
-      == refusal("--sent was given twice (see --help)")
-  })
-}
-
-test "sent results that are empty or in another form are refused" with scenarios {
-  with_example(() => {
-    first = run_command("release --past past --print json").stdout
-    wrong: List<Text> = [
-      "",
-      "null",
-      example_past,
-      example_payments,
-      run_command("release --past past").stdout,
-      first.trim_suffix("]\n"),
-      first + first,
-      first.replace(`"weight": 1,`, ""),
-      first.replace(`"weight": 1,`, `"weight": 1, "note": "",`),
-    ]
-
-    for contents in wrong {
-      write_file("wrong", contents)
-      run = run_command("release --past past --sent wrong")
-      expect run.exit_code == 2 and run.stdout == "" and run.stderr.starts_with("fairdraw: wrong: ")
-    }
-  })
-}
-
-test "printed results are accepted whatever an id, a size or a color holds" (name: Text)
-    with scenarios {
-  // These have to be escaped, or might be trimmed or normalized on the way back.
-  odd = "\u{feff} {name}\\\"[,:\u{0}\r\n\u{2028}e\u{301}\u{1f600} \\"
-  with_example(() => {
-    change_release((edit release) => {
-      release.stock.push(fairdraw.Stock { size: odd, color: name, quantity: 1 })
-      release.entries[0].id = odd
-      release.entries[0].choices = [fairdraw.Variant { size: odd, color: name }]
-    })
-
-    printed = run_command("release --print json").stdout
-    write_file("sent", printed)
-    expect run_command("release --sent sent --print json") == CommandResult { stdout: printed }
-  })
-}
-
-// A shop's sent results may have been printed by an older build, so their form mustn't drift.
-test "results that were printed before there was a --sent are accepted" with scenarios {
-  kept = [
-    `{"id":"cy","household":"cy","weight":1,"status":{"paid":{"size":"M","color":"moss"}}}`,
-    `{"id":"bo2","household":"bo","weight":1,"status":{"unpaid":{"size":"M","color":"moss"}}}`,
-    `{"id":"bo","household":"bo","weight":1,"status":"at_household_limit"}`,
-    `{"id":"bo3","household":"bo","weight":1,"status":"at_household_limit"}`,
-    `{"id":"ann","household":"ann","weight":2,"status":{"paid":{"size":"L","color":"rust"}}}`,
-    `{"id":"dee","household":"dee","weight":2,"status":{"offered":{"size":"M","color":"moss"}}}`,
-    `{"id":"flo","household":"flo","weight":1,"status":{"ineligible":"no_stocked_choice"}}`,
-    `{"id":"eli","household":"eli","weight":1,"status":"waiting"}`,
-  ]
-
-  with_sent_results(() => {
-    write_file("kept", "[{kept.join(",")}]")
-    expect run_command("release --past past --payments rounds --sent kept").exit_code == 0
-  })
-}
-
-test "a refunded item passes down the order, and a rerun can't forget the refund" with scenarios {
+test "a refunded item passes down the order" with scenarios {
   expected = """
     place  entry  household  weight  result
         1  cy     cy              1  refunded for M moss
@@ -396,23 +219,13 @@ test "a refunded item passes down the order, and a rerun can't forget the refund
     """
 
   rounds = [example_rounds, `{"refunded": ["cy"]}`]
-  with_sent_results(() => {
-    for options in ["", "--sent first", "--sent last"] {
-      expect run_rounds(rounds, options) == CommandResult { stdout: "{expected}\n" }
-    }
-
-    printed = run_rounds(rounds, "--print json").stdout
-    expect json_status(printed, place: 1) == `{"refunded":{"size":"M","color":"moss"}}`
-    write_file("sent", printed)
-    expect run_rounds([example_rounds], "--sent sent") == conflict_at(
-      "sent at place 1, cy",
-      sent: "cy (household cy, weight 1, refunded for M moss)",
-      now: "cy (household cy, weight 1, paid for M moss)",
-    )
+  with_example(() => {
+    expect run_rounds(rounds) == CommandResult { stdout: "{expected}\n" }
+    expect json_status(rounds, place: 1) == `{"refunded":{"size":"M","color":"moss"}}`
   })
 }
 
-test "a strike withdraws a household's offer, and a rerun can't forget it" with scenarios {
+test "a strike withdraws a household's offer" with scenarios {
   expected = """
     place  entry  household  weight  result
         1  cy     cy              1  offered M moss
@@ -426,23 +239,18 @@ test "a strike withdraws a household's offer, and a rerun can't forget it" with 
     """
 
   rounds = [`{"struck": ["bo3"]}`]
-  with_sent_results(() => {
-    for options in ["", "--sent first"] {
-      expect run_rounds(rounds, options) == CommandResult { stdout: "{expected}\n" }
-    }
+  with_example(() => {
+    expect run_rounds(rounds) == CommandResult { stdout: "{expected}\n" }
+    expect json_status(rounds, place: 2) == `{"withdrawn":{"size":"M","color":"moss"}}`
+    expect json_status(rounds, place: 3) == `"struck_out"`
+  })
+}
 
-    expect outcomes_after([rounds[0], `{"paid": ["cy", "ann", "dee"]}`]).join(" ")
+test "a withdrawn offer is recorded as offered, and a struck-out entry as ineligible"
+    with scenarios {
+  with_example(() => {
+    expect outcomes_after([`{"struck": ["bo3"]}`, `{"paid": ["cy", "ann", "dee"]}`]).join(" ")
       == "offered offered ineligible ineligible offered offered ineligible lost"
-
-    printed = run_rounds(rounds, "--print json").stdout
-    expect json_status(printed, place: 2) == `{"withdrawn":{"size":"M","color":"moss"}}`
-    expect json_status(printed, place: 3) == `"struck_out"`
-    write_file("sent", printed)
-    expect run_command("release --past past --sent sent") == conflict_at(
-      "sent at place 2, bo2",
-      sent: "bo2 (household bo, weight 1, offer of M moss withdrawn)",
-      now: "bo2 (household bo, weight 1, offered M moss)",
-    )
   })
 }
 
@@ -554,37 +362,12 @@ test "a late payment is shown and counted as paid, and changes nothing else" wit
   })
 }
 
-// Adds the results after `two_lapses`, as "lapsed".
-fn with_lapsed_results(scene: fn()) {
-  with_sent_results(() => {
-    write_file("lapsed", run_rounds([two_lapses], "--print json").stdout)
-    scene()
-  })
-}
-
-test "a late payment follows from earlier results, and a rerun can't forget it" with scenarios {
-  rounds = [two_lapses, ann_is_late]
-  with_lapsed_results(() => {
-    for options in ["--sent first", "--sent lapsed"] {
-      expect run_rounds(rounds, options) == CommandResult { stdout: run_rounds(rounds).stdout }
-    }
-
-    write_file("sent", run_rounds(rounds, "--print json").stdout)
-    expect run_rounds([two_lapses], "--sent sent") == conflict_at(
-      "sent at place 5, ann",
-      sent: "ann (household ann, weight 2, paid for L rust)",
-      now: "ann (household ann, weight 2, didn't pay for L rust)",
-    )
-  })
-}
-
 test "a late payment can be refunded, and stands after a strike" with scenarios {
   refunded = [two_lapses, ann_is_late, `{"refunded": ["ann"]}`]
   struck = [two_lapses, ann_is_late, `{"struck": ["ann"]}`]
-  with_lapsed_results(() => {
+  with_example(() => {
     expect results_after(refunded, "ann") == ["refunded for L rust"]
     expect stock_after(refunded)[1] == "L rust 1 0 0 1 0"
-    expect run_rounds(refunded, "--sent lapsed").exit_code == 0
     expect results_after(struck, "ann") == ["paid for L rust"]
   })
 }
@@ -597,16 +380,6 @@ test "a payment that's late in the round of its lapse keeps its item, and counts
     expect first.contains("{row}  offered M moss")
     expect run_rounds([`{"unpaid": ["bo2"], "late": ["bo2", "bo2"]}`])
       == CommandResult { stdout: first.replace("{row}  offered", "{row}  paid for") }
-  })
-}
-
-test "a rerun can't open an unpaid offer again" with scenarios {
-  with_lapsed_results(() => {
-    expect run_rounds([`{"unpaid": ["bo2"]}`], "--sent lapsed") == conflict_at(
-      "lapsed at place 5, ann",
-      sent: "ann (household ann, weight 2, didn't pay for L rust)",
-      now: "ann (household ann, weight 2, offered L rust)",
-    )
   })
 }
 
@@ -654,38 +427,6 @@ test "a late payment that can't be applied is refused, with its round, its id an
     for (rounds, message) in mistakes {
       expect run_rounds([two_lapses, rounds]) == refusal("payments, {message}")
     }
-  })
-}
-
-test "a rerun can't lose a write-off, and offer that item" with scenarios {
-  write_off = `{"unpaid": ["bo2"], "stock": [{"size": "M", "color": "moss", "change": -1}]}`
-  lapse = `{"unpaid": ["bo2"]}`
-  refused = conflict_at(
-    "sent at place 6, dee",
-    sent: "dee (household dee, weight 2, waiting)",
-    now: "dee (household dee, weight 2, offered M moss)",
-  )
-
-  with_example(() => {
-    write_file("sent", run_rounds([write_off], "--print json").stdout)
-    expect run_rounds([lapse], "--sent sent") == refused
-    expect run_rounds([lapse, `{"paid": ["cy"]}`], "--sent sent") == refused
-    expect run_rounds([lapse, `{"paid": ["dee"]}`], "--sent sent") == refused
-
-    one_more = `{"stock": [{"size": "M", "color": "moss", "change": 1}]}`
-    run = run_rounds([write_off, one_more], "--sent sent")
-    expect run.exit_code == 0 and run.stdout.contains("dee             2  offered M moss")
-  })
-}
-
-test "a rerun can't move an id from unpaid to paid, though nobody else had its item"
-    with scenarios {
-  with_lapsed_results(() => {
-    expect run_rounds([`{"unpaid": ["bo2"]}`, `{"paid": ["ann"]}`], "--sent lapsed") == conflict_at(
-      "lapsed at place 5, ann",
-      sent: "ann (household ann, weight 2, didn't pay for L rust)",
-      now: "ann (household ann, weight 2, paid for L rust)",
-    )
   })
 }
 
@@ -900,31 +641,6 @@ test "a record doesn't close a release, so a later round changes it" with scenar
       == refusal("it's too early for the record: 1 offer is open, dee's")
     expect outcomes_after([all_pay, refund, `{"paid": ["dee"]}`]).join(" ")
       == "lost offered lost lost offered offered ineligible lost"
-  })
-}
-
-test "a changed address and token are accepted if they change no result" with scenarios {
-  with_sent_results(() => {
-    before = run_command("release --past past").stdout
-    change_release(
-      (edit release) => for edit entry in release.entries {
-        if entry.id == "cy" {
-          (entry.address, entry.payment_token) = ("9 New St, Bath", "tok_c9")
-        }
-      }
-    )
-
-    expect run_command("release --past past --sent first") == CommandResult { stdout: before }
-  })
-}
-
-test "a lost write-off is accepted if it changed no result, so a late payment can take the item"
-    with scenarios {
-  write_off = `{"stock": [{"size": "L", "color": "rust", "change": -1}]}`
-  with_example(() => {
-    write_file("sent", run_rounds([two_lapses, write_off], "--print json").stdout)
-    run = run_rounds([two_lapses, ann_is_late], "--sent sent")
-    expect run.exit_code == 0 and run.stdout.contains("ann             2  paid for L rust")
   })
 }
 
