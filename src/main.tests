@@ -55,7 +55,7 @@ pub fn rows_after(rounds: [Str]) -> List<EntryResult> {
 }
 
 // Returns these entries' results after the rounds, as the table words them.
-fn results_after(rounds: [Str], ids: Str) -> List<Text> {
+pub fn results_after(rounds: [Str], ids: Str) -> List<Text> {
   by_id = Map.of(rows_after(rounds), row => (row.id, row.status))
   ids.words().map(id => "{by_id[id]}")
 }
@@ -65,13 +65,8 @@ fn first_offers() -> List<Text> {
   rows_after([]).map(row => "{row.id} {row.weight} {row.status}")
 }
 
-fn stock_after(rounds: [Str]) -> List<Text> {
+pub fn stock_after(rounds: [Str]) -> List<Text> {
   run_rounds(rounds, "--print stock").stdout.lines()[1..].map(line => line.words().list().join(" "))
-}
-
-fn json_status(rounds: [Str], place: Int) -> Text {
-  printed = run_rounds(rounds, "--print json").stdout
-  json.parse(printed).root().item(place - 1).at("status").json().words().list().join("")
 }
 
 // Returns the outcomes in the record that these rounds give, in the drawn order.
@@ -82,7 +77,7 @@ fn outcomes_after(rounds: [Str]) -> List<Text> {
 }
 
 // Returns an entry's weight in the next release, given the record of these rounds.
-fn next_weight(rounds: [Str], id: Str) -> Int? {
+pub fn next_weight(rounds: [Str], id: Str) -> Int? {
   write_file("record", run_rounds(rounds, "--print record").stdout)
   write_file("next", example_release.replace(`"number": 12`, `"number": 13`))
   printed = run_command("next --past past --past record --print json").stdout
@@ -105,38 +100,6 @@ test "the example's first offers" with scenarios {
 
   with_example(() => {
     expect run_command("release --past past") == CommandResult { stdout: "{expected}\n" }
-  })
-}
-
-test "each round's unpaid offers pass down the order" with scenarios {
-  expected = """
-    place  entry  household  weight  result
-        1  cy     cy              1  offered M moss
-        2  bo2    bo              1  didn't pay for M moss
-        3  bo     bo              1  at the household limit
-        4  bo3    bo              1  at the household limit
-        5  ann    ann             2  paid for L rust
-        6  dee    dee             2  didn't pay for M moss
-        7  flo    flo             1  ineligible: none of its choices was stocked
-        8  eli    eli             1  offered M moss
-    """
-
-  with_example(() => {
-    expect run_rounds([`{"paid": ["ann"], "unpaid": ["bo2"]}`, `{}`, `{"unpaid": ["dee"]}`])
-      == CommandResult { stdout: "{expected}\n" }
-  })
-}
-
-test "a round can only settle offers that were open when it began" with scenarios {
-  (rounds, message) = each(
-    (`{"paid": ["zed"]}`, "round 1: no entry has the id zed"),
-    (`{"paid": ["cy"], "unpaid": ["cy"]}`, "round 1: entry cy has no open offer"),
-    (`{"paid": ["dee"], "unpaid": ["cy"]}`, "round 1: entry dee has no open offer"),
-    (`{"unpaid": ["cy"]}, {"paid": ["cy"]}`, "round 2: entry cy has no open offer"),
-  )
-
-  with_example(() => {
-    expect run_rounds([rounds]) == refusal("payments, {message}")
   })
 }
 
@@ -205,68 +168,11 @@ test "a damaged release is either drawn or refused" (position: u16, byte: u8) wi
   })
 }
 
-test "a refunded item passes down the order" with scenarios {
-  expected = """
-    place  entry  household  weight  result
-        1  cy     cy              1  refunded for M moss
-        2  bo2    bo              1  didn't pay for M moss
-        3  bo     bo              1  at the household limit
-        4  bo3    bo              1  at the household limit
-        5  ann    ann             2  paid for L rust
-        6  dee    dee             2  offered M moss
-        7  flo    flo             1  ineligible: none of its choices was stocked
-        8  eli    eli             1  offered M moss
-    """
-
-  rounds = [example_rounds, `{"refunded": ["cy"]}`]
-  with_example(() => {
-    expect run_rounds(rounds) == CommandResult { stdout: "{expected}\n" }
-    expect json_status(rounds, place: 1) == `{"refunded":{"size":"M","color":"moss"}}`
-  })
-}
-
-test "a strike withdraws a household's offer" with scenarios {
-  expected = """
-    place  entry  household  weight  result
-        1  cy     cy              1  offered M moss
-        2  bo2    bo              1  offer of M moss withdrawn
-        3  bo     bo              1  struck out
-        4  bo3    bo              1  struck out
-        5  ann    ann             2  offered L rust
-        6  dee    dee             2  offered M moss
-        7  flo    flo             1  ineligible: none of its choices was stocked
-        8  eli    eli             1  waiting
-    """
-
-  rounds = [`{"struck": ["bo3"]}`]
-  with_example(() => {
-    expect run_rounds(rounds) == CommandResult { stdout: "{expected}\n" }
-    expect json_status(rounds, place: 2) == `{"withdrawn":{"size":"M","color":"moss"}}`
-    expect json_status(rounds, place: 3) == `"struck_out"`
-  })
-}
-
 test "a withdrawn offer is recorded as offered, and a struck-out entry as ineligible"
     with scenarios {
   with_example(() => {
     expect outcomes_after([`{"struck": ["bo3"]}`, `{"paid": ["cy", "ann", "dee"]}`]).join(" ")
       == "offered offered ineligible ineligible offered offered ineligible lost"
-  })
-}
-
-test "a payment stands when its household is struck out" with scenarios {
-  with_example(() => {
-    expect results_after([`{"paid": ["bo2"], "struck": ["bo"]}`], "bo2 bo bo3 dee eli")
-      == ["paid for M moss", "struck out", "struck out", "waiting", "waiting"]
-  })
-}
-
-test "an entry that's struck out gets nothing that its round frees, and earns no loss"
-    with scenarios {
-  rounds = [`{"unpaid": ["bo2"], "struck": ["dee"]}`]
-  with_example(() => {
-    expect results_after(rounds, "dee eli") == ["struck out", "offered M moss"]
-    expect next_weight([rounds[0], `{"paid": ["cy", "ann", "eli"]}`], "dee") == 2
   })
 }
 
@@ -280,153 +186,6 @@ test "the stock's table leaves those at the household limit out of the waiting" 
   with_example(() => {
     expect run_command("release --past past --print stock")
       == CommandResult { stdout: "{expected}\n" }
-  })
-}
-
-test "a refunded item can be written off before anyone is offered it" with scenarios {
-  rounds = [
-    example_rounds,
-    `{"refunded": ["cy", "ann"], "stock": [{"size": "M", "color": "moss", "change": -1}]}`,
-  ]
-  with_example(() => {
-    expect results_after(rounds, "dee eli") == ["offered M moss", "waiting"]
-    expect stock_after(rounds) == ["M moss 1 0 1 0 1", "L rust 1 0 0 1 0"]
-  })
-}
-
-test "added stock goes to those who wait, and changes no offer" with scenarios {
-  rounds = [`{"stock": [{"size": "M", "color": "moss", "change": 3}]}`]
-  with_example(() => {
-    expect results_after(rounds, "ann dee eli")
-      == ["offered L rust", "offered M moss", "offered M moss"]
-    expect stock_after(rounds) == ["M moss 5 0 4 1 0", "L rust 1 0 1 0 0"]
-  })
-}
-
-test "added and unpaid items go down the order together" with scenarios {
-  rounds = [`{"unpaid": ["bo2"], "stock": [{"size": "L", "color": "rust", "change": 1}]}`]
-  with_example(() => {
-    expect results_after(rounds, "dee eli") == ["offered L rust", "offered M moss"]
-  })
-}
-
-test "a bad refund, strike or change is refused, with its round and what it names" with scenarios {
-  one_more = `{"size": "M", "color": "moss", "change": 1}`
-  mistakes: List<(Text, Text)> = [
-    (`{"refunded": ["cy"]}`, "entry cy has no payment to refund"),
-    (`{"struck": ["zed"]}`, "no entry has the id zed"),
-    (
-      `{"stock": [{"size": "M", "color": "moss", "change": -1}]}`,
-      "that would leave fewer M moss than are open or paid: 0 could be written off",
-    ),
-    (
-      `{"stock": [{"size": "XS", "color": "moss", "change": 1}]}`,
-      "the release didn't stock any XS moss",
-    ),
-    (`{"stock": [` + "{one_more}, {one_more}" + `]}`, "the stock of M moss is changed twice"),
-    (
-      `{"stock": [{"size": "M", "color": "moss", "change": 9223372036854775807}]}`,
-      "that would be more M moss than a release can stock",
-    ),
-  ]
-
-  with_example(() => {
-    for (round, message) in mistakes {
-      expect run_rounds([round]) == refusal("payments, round 1: {message}")
-    }
-  })
-}
-
-test "a change has to be given, and to be a whole number" with scenarios {
-  round = each(
-    `{"stock": [{"size": "M", "color": "moss"}]}`,
-    `{"stock": [{"size": "M", "color": "moss", "change": 0.5}]}`,
-  )
-  with_example(() => {
-    run = run_rounds([round])
-    expect run.exit_code == 2 and run.stdout == "" and run.stderr.contains("stock[0].change")
-  })
-}
-
-test "a late payment is shown and counted as paid, and changes nothing else" with scenarios {
-  rounds = [two_lapses, ann_is_late]
-  with_example(() => {
-    expect results_after(rounds, "ann") == ["paid for L rust"]
-    expect run_rounds(rounds).stdout
-      == run_rounds([two_lapses]).stdout.replace("didn't pay for L rust", "paid for L rust")
-    expect stock_after(rounds) == ["M moss 2 0 2 0 1", "L rust 1 1 0 0 0"]
-
-    rest_pay = `{"paid": ["cy", "dee"]}`
-    expect run_rounds([two_lapses, ann_is_late, rest_pay], "--print record")
-      == CommandResult { stdout: run_rounds([two_lapses, rest_pay], "--print record").stdout }
-  })
-}
-
-test "a late payment can be refunded, and stands after a strike" with scenarios {
-  refunded = [two_lapses, ann_is_late, `{"refunded": ["ann"]}`]
-  struck = [two_lapses, ann_is_late, `{"struck": ["ann"]}`]
-  with_example(() => {
-    expect results_after(refunded, "ann") == ["refunded for L rust"]
-    expect stock_after(refunded)[1] == "L rust 1 0 0 1 0"
-    expect results_after(struck, "ann") == ["paid for L rust"]
-  })
-}
-
-test "a payment that's late in the round of its lapse keeps its item, and counts once"
-    with scenarios {
-  with_example(() => {
-    first = run_command("release --past past").stdout
-    row = "bo2    bo              1"
-    expect first.contains("{row}  offered M moss")
-    expect run_rounds([`{"unpaid": ["bo2"], "late": ["bo2", "bo2"]}`])
-      == CommandResult { stdout: first.replace("{row}  offered", "{row}  paid for") }
-  })
-}
-
-test "only an entry that didn't pay can pay late" with scenarios {
-  not_unpaid = `can't pay late: its result isn't "didn't pay"`
-  mistakes: List<(Text, Text)> = [
-    (`{"late": ["cy"]}`, "entry cy {not_unpaid}"),
-    (`{"late": ["eli"]}`, "entry eli {not_unpaid}"),
-    (`{"late": ["zed"]}`, "no entry has the id zed"),
-    (`{"paid": ["cy"], "late": ["cy"]}`, "entry cy {not_unpaid}"),
-  ]
-
-  with_example(() => {
-    for (round, message) in mistakes {
-      expect run_rounds([round]) == refusal("payments, round 1: {message}")
-    }
-  })
-}
-
-test "a late payment that can't be applied is refused, with its round, its id and why"
-    with scenarios {
-  struck = "can't pay late: its household was struck out"
-  mistakes: List<(Text, Text)> = [
-    (`{"paid": ["ann"]}`, "round 3: entry ann has no open offer"),
-    (`{"struck": ["ann"], "late": ["ann"]}`, "round 3: entry ann {struck}"),
-    (`{"struck": ["ann"]}, {"late": ["ann"]}`, "round 4: entry ann {struck}"),
-    (`{"struck": ["bo3", "dee"], "late": ["bo2"]}`, "round 3: entry bo2 {struck}"),
-    (
-      `{"late": ["ann"]}, {"late": ["ann"]}`,
-      `round 4: entry ann can't pay late: its result isn't "didn't pay"`,
-    ),
-    (`{"late": ["ann"], "refunded": ["ann"]}`, "round 3: entry ann has no payment to refund"),
-    (`{"late": ["bo2"]}`, "round 3: entry bo2 can't pay late: no M moss is free"),
-    (
-      `{"unpaid": ["dee"], "late": ["dee", "bo2"]}`,
-      "round 3: entry bo2 can't pay late: no M moss is free",
-    ),
-    (
-      `{"late": ["ann"], "stock": [{"size": "L", "color": "rust", "change": -1}]}`,
-      "round 3: entry ann can't pay late: no L rust is free",
-    ),
-  ]
-
-  with_example(() => {
-    for (rounds, message) in mistakes {
-      expect run_rounds([two_lapses, rounds]) == refusal("payments, {message}")
-    }
   })
 }
 
@@ -641,22 +400,5 @@ test "a record doesn't close a release, so a later round changes it" with scenar
       == refusal("it's too early for the record: 1 offer is open, dee's")
     expect outcomes_after([all_pay, refund, `{"paid": ["dee"]}`]).join(" ")
       == "lost offered lost lost offered offered ineligible lost"
-  })
-}
-
-test "a round's mistakes are named in the order of its lists, and before the sent results are read"
-    with scenarios {
-  last_two = `"late": ["eli"], "stock": [{"size": "XS", "color": "moss", "change": 1}]`
-  (others, message) = each(
-    (`, "struck": ["zed"], "refunded": ["cy"]`, "entry cy has no payment to refund"),
-    (`, "struck": ["zed"]`, "no entry has the id zed"),
-    ("", "the release didn't stock any XS moss"),
-  )
-
-  with_example(() => {
-    for options in ["", "--sent nowhere"] {
-      expect run_rounds(["\{{last_two}{others}}"], options)
-        == refusal("payments, round 1: {message}")
-    }
   })
 }
