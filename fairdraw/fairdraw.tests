@@ -1,4 +1,4 @@
-fn red(size: Str) -> Variant { Variant { size, color: "red" } }
+import ./helpers { red }
 
 // An entry with an address and a token of its own.
 fn entry_of(id: Str, sizes: Str) -> Entry {
@@ -12,6 +12,15 @@ fn release_of(stock: [(Str, Size)], entries: List<Entry>) -> Release {
     stock: stock.map(((size, quantity)) => Stock { size, color: "red", quantity }),
     entries,
   }
+}
+
+fn change_of(size: Str, change: Int) -> StockChange { StockChange { size, color: "red", change } }
+
+// Four entries that all want M and then L, with one of each in stock. The ids are in drawn order.
+fn four_in_line() -> (Draw, List<Text>) {
+  entries = ["a", "b", "c", "d"].map(id => entry_of(id, "M L"))
+  draw = Draw(release_of([("M", 1), ("L", 1)], entries), [])
+  (draw, draw.results().map(row => row.id))
 }
 
 fn Draw.statuses(self) -> List<Status> { @results().map(row => row.status) }
@@ -61,13 +70,6 @@ test "three losses beat a newcomer's five entries four times out of five" {
   }
 
   expect 762 <= wins <= 838  // That's three standard deviations.
-}
-
-// Four entries that all want M and then L, with one of each in stock. The ids are in drawn order.
-fn four_in_line() -> (Draw, List<Text>) {
-  entries = ["a", "b", "c", "d"].map(id => entry_of(id, "M L"))
-  draw = Draw(release_of([("M", 1), ("L", 1)], entries), [])
-  (draw, draw.results().map(row => row.id))
 }
 
 test "an unpaid offer passes down the order until nobody is left" {
@@ -196,8 +198,6 @@ test "a household can still be struck out after a round that named it was refuse
     == [:withdrawn(red("M")), :offered(red("L")), :struck_out, :offered(red("M"))]
 }
 
-fn change_of(size: Str, change: Int) -> StockChange { StockChange { size, color: "red", change } }
-
 test "a stock can fall to 0 and rise again, and nobody's eligibility changes" {
   var draw = Draw(release_of([("M", 1)], ["a", "b"].map(id => entry_of(id, "M"))), [])
   draw.apply(Round { unpaid: [draw.results()[0].id], stock: [change_of("M", -1)] })
@@ -225,7 +225,7 @@ test "a change is refused if the release stocked none, or it's repeated or out o
   expect draw.stock_counts()[1].free == 1 << 56
 }
 
-test "a round that's refused at its last change applies none of its five lists" {
+test "a round that's refused at its last change to the stock applies none of its lists" {
   entries = ["a", "b", "c", "d", "e"].map(id => entry_of(id, "M L"))
   var draw = Draw(release_of([("M", 3), ("L", 1)], entries), [])
   before = draw
@@ -329,7 +329,7 @@ test "results from partway through a round are refused, though the draw's follow
   expect rerun.check_sent(halfway) fails Conflict { place: 2, .. }
 }
 
-test "a draw's record gives more weight next time only to those who never had an offer" {
+test "a draw's record adds weight next time for one left waiting, and not for a paid or unpaid offer" {
   var (draw, ids) = four_in_line()
   draw.mark_paid(ids[0])
   draw.pass_on([ids[1]])

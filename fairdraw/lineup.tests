@@ -1,4 +1,4 @@
-fn red(size: Str) -> Variant { Variant { size, color: "red" } }
+import ./helpers { red }
 
 // Each request is a household and its sizes, best first.
 fn lineup_of(requests: [(Str, Str)], limit: Limit = 1) -> Lineup {

@@ -1,4 +1,4 @@
-fn red(size: Str) -> Variant { Variant { size, color: "red" } }
+import ./helpers { red }
 
 fn entry_with(id: Str) -> Entry {
   Entry { id, address: "1 Elm St", payment_token: "tok", choices: [red("M")] }

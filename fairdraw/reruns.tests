@@ -8,11 +8,15 @@ fn row_of(id: Str, status: Status = :waiting) -> EntryResult {
 
 fn rows_of(ids: Str) -> List<EntryResult> { ids.words().map(id => row_of(id)) }
 
-fn is_accepted(was: Status, now: Status) -> Bool {
+fn offers_of(item: Variant) -> List<Status> {
+  [:offered(item), :paid(item), :unpaid(item), :refunded(item), :withdrawn(item)]
+}
+
+fn status_follows(was: Status, now: Status) -> Bool {
   conflict_with_latest([row_of("a", was)], [row_of("a", now)]) is none
 }
 
-test "what each result may become" {
+test "which shown statuses follow from each one that was sent" {
   // The marks are for the same statuses, in the same order.
   grid: List<(Status, Text)> = [
     (:waiting, "yyyyyyyy--"),
@@ -28,19 +32,16 @@ test "what each result may become" {
   ]
 
   for (was, marks) in grid {
-    expect grid.map(((now, _)) => if is_accepted(was, now) { "y" } else { "-" }).join("") == marks
+    expect grid.map(((now, _)) => if status_follows(was, now) { "y" } else { "-" }).join("")
+      == marks
   }
 }
 
 test "an offer can't change its size or its color" {
   other = each(Variant { ..moss, size: "L" }, Variant { ..moss, color: "rust" })
   for was in offers_of(moss) {
-    for now in offers_of(other) { expect not is_accepted(was, now) }
+    for now in offers_of(other) { expect not status_follows(was, now) }
   }
-}
-
-fn offers_of(item: Variant) -> List<Status> {
-  [:offered(item), :paid(item), :unpaid(item), :refunded(item), :withdrawn(item)]
 }
 
 test "a place keeps its id, its household and its weight" {
