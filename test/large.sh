@@ -1,6 +1,7 @@
 #!/bin/sh
 # Runs the built program, $PROGRAM, on a large release. Set ENTRIES to try another size.
 set -eu
+. "$(dirname "$0")/helpers.sh"
 entries=${ENTRIES:-100000}
 
 # Half of the entries are a reseller's, in one long chain: each shares its address with one
@@ -24,9 +25,7 @@ awk -v n="$entries" 'BEGIN {
 
 # Every winner of the first release pays, so that it has a record.
 "$PROGRAM" first.json > first_results
-awk 'BEGIN { print "[" }
-  $5 == "offered" { printf "%s{\"paid\": [\"%s\"]}\n", n++ ? "," : "", $2 }
-  END { print "]" }' first_results > paid.json
+payments_from_offers '{"paid": ["ID"]}' < first_results > paid.json
 "$PROGRAM" first.json --payments paid.json --print record > past.json
 sed '1s/"number": 1/"number": 2/' first.json > second.json
 "$PROGRAM" second.json --past past.json > results
@@ -53,9 +52,7 @@ sed "s/\"e$((entries - 1))\"/\"$(printf '%010000d' 0)\"/" first.json > long.json
   { echo "one long id swamped the table"; exit 1; }
 
 # Every winner fails to pay, each in a round of their own.
-awk 'BEGIN { print "[" }
-  $5 == "offered" { printf "%s{\"unpaid\": [\"%s\"]}\n", n++ ? "," : "", $2 }
-  END { print "]" }' results > payments.json
+payments_from_offers '{"unpaid": ["ID"]}' < results > payments.json
 "$PROGRAM" second.json --past past.json --payments payments.json > results
 expect_rows 2000 '$6 == "pay"'
 expect_rows 2000 '$5 == "offered"'
