@@ -29,6 +29,13 @@ test "neighbors stay apart" {
   expect households_of([("東京都港区1-2", "x"), ("東京都北区1-2", "y")]) == [0, 1]
 }
 
+// README.md lists these among the limits.
+test "spacing can merge strangers or split a home, and a placeholder token merges all who have it" {
+  expect households_of([("1B Ridge St", "x"), ("1 Bridge St", "y")]) == [0, 0]
+  expect households_of([("M1 1AE", "x"), ("M11AE", "y")]) == [0, 1]
+  expect households_of([("1 Elm St", "N/A"), ("2 Oak St", "N/A")]) == [0, 0]
+}
+
 test "a fraction, a raised digit or a private character doesn't merge strangers" {
   (one, other) = each(
     ("1½ High St", "11/2 High St"),

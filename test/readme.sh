@@ -1,5 +1,5 @@
 #!/bin/sh
-# Runs README.md's routine, which is its sh blocks, with the built program, $PROGRAM.
+# Runs README.md's steps, which are its sh blocks, with the built program, $PROGRAM.
 set -eu
 project=$(dirname "$0")/..
 mkdir tmp
@@ -13,31 +13,47 @@ blocks() {
     in_section && is_wanted' "$project/README.md"
 }
 
-blocks "From the first offers to the last payment" '```sh' > routine
+# Runs a section's steps in this shell, and compares what they print with what it shows.
+run_section() {
+  blocks "$1" '```sh' > steps
+  set +e
+  . ./steps > printed 2> messages
+  set -e
+  cmp /dev/null messages
+  blocks "$1" '```' | cmp - printed
+}
 
-tmp/main example/release.json --past example/past-11.json --payments example/payments.json \
-  --print json > last.json
-sh routine 2> messages
-cmp /dev/null messages
-cmp last.json tmp/sent-12.json
+# Checks that a file holds what `--print` gives after all the rounds so far.
+expect_kept() {
+  tmp/main example/release.json --past example/past-11.json --payments tmp/payments.json \
+    --print "$1" | cmp - "$2"
+}
 
-# Going through it again without the past has both rounds refused, and keeps the good results.
-sed 's| --past example/past-11.json||' routine > slip
+# The release that's shown is the example's, with one entry.
+blocks "Running a release" '```json' > shown.json
+tmp/main shown.json | grep -q 'ann .*offered M moss' || { echo "the release isn't drawn"; exit 1; }
+[ "$(head -n 10 shown.json)" = "$(head -n 10 example/release.json)" ] ||
+  { echo "README.md shows another release"; exit 1; }
+
+run_section "Running a release"
+expect_kept json tmp/sent-12.json
+expect_kept record tmp/past-12.json
+
+# If the steps lose the past once the first offers are out, both rounds and the record are refused,
+# and the good files are kept. In that other order, dee never gets the offer that she pays for.
+draw --print json > first.json
+mv tmp/sent-12.json last.json
+cp first.json tmp/sent-12.json
+sed 's| --past example/past-11.json||' steps > slip
 code=0
-sh slip 2> messages || code=$?
-[ "$code" -eq 2 ] && [ "$(grep -c "don't follow" messages)" -eq 2 ] ||
-  { echo "a round without the past wasn't refused"; exit 1; }
-cmp last.json tmp/sent-12.json
-grep -qxF "$(tail -n 1 messages)" "$project/README.md" ||
-  { echo "README.md shows another message"; exit 1; }
+sh slip > printed 2> messages || code=$?
+[ "$code" -eq 2 ] || { echo "a run without the past wasn't refused"; exit 1; }
+no_offer="fairdraw: payments, round 2: entry dee has no open offer"
+{ blocks "When a run is refused" '```'; echo "$no_offer"; echo "$no_offer"; } > expected
+grep '^fairdraw:' messages | cmp expected -
+cmp first.json tmp/sent-12.json
+expect_kept record tmp/past-12.json
+mv last.json tmp/sent-12.json
 
-# The third round follows from those results, and leaves the stock that README.md shows.
-blocks "Refunds, strikes and recounts" '```sh' | sh > stock 2> messages
-cmp /dev/null messages
-blocks "Refunds, strikes and recounts" '```' | cmp - stock
-grep -q withdrawn tmp/sent-12.json || { echo "the third round wasn't kept"; exit 1; }
-
-# So does the fourth, with its late payment.
-blocks "A late payment" '```sh' | sh > results 2> messages
-cmp /dev/null messages
-blocks "A late payment" '```' | cmp - results
+run_section "Refunds, strikes, stock and late payments"
+expect_kept json tmp/sent-12.json
