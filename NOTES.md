@@ -23,21 +23,20 @@ None.
 - An accent on a letter counts, but a lone one, as in "O´Brien", is punctuation. Turkish dotted and dotless i match.
 - Payment tokens match exactly, apart from space at either end. Ids, sizes and colors match exactly.
 - A blank address or token ties nobody together.
-- An ineligible entry still belongs to its household, and has a place in the order.
-- A loss goes to every address and token in the household, so an extra entry can raise a weight in a later release. An ineligible entry shares its household's loss, and a spare address and card keep their losses if they sit out the household's win.
+- A household is named by its lowest id. Its entries are served one after another, in an order drawn from the seed. So with a limit of 2, it may take two items before the next household has a turn.
+- An ineligible entry still belongs to its household, has a place in the order, and shares the household's loss. No round changes who is eligible.
+- A past release is one loss for a household that had an eligible entry and no offer but refunded ones, and wasn't struck out. Sitting one out neither adds a loss nor clears one, so a spare address and card keep their losses if they sit out the household's win.
 - In a release that's accepted, a choice that the stock doesn't list is skipped, like one that's sold out.
-- A household's entries are served one after another, in an order drawn from the seed. So with a limit of 2, it may take two items before the next household has a turn.
-- An entry gets at most one offer, ever, whatever the household limit. It isn't moved up if a better choice is freed later.
-- An item that nobody can take stays unsold.
-- Only an open offer can be paid or passed on, so `paid` refuses a late or repeated payment. An id that's repeated in one list of unpaid offers counts once.
+- An entry gets at most one offer, ever, whatever the household limit. It isn't moved up if a better choice is freed later. An item that nobody can take stays unsold.
+- Only an open offer can be paid or passed on, so `paid` refuses a late or repeated payment. An id that's repeated in any other list counts once.
 - An entry may pay and be refunded in one round. Refunding it again in a later round is refused.
-- Late payments take the free items in the order that they're listed. If there are too few, the round is refused, and the message names the first id that's left without one.
+- A strike turns an open offer into "offer of M moss withdrawn", which uses up the limit and is recorded as offered, as is a refunded entry in that household. An entry that was waiting or at the limit becomes "struck out", and is recorded as ineligible. In JSON these results are `{"withdrawn": {"size": "M", "color": "moss"}}` and `"struck_out"`, and a refund is `"refunded"` with its size and color.
+- An entry may be unpaid and late in one round, and a late payment is then like any other. Late payments take the free items in the order that they're listed. If there are too few, the round is refused, and the message names the first id that's left without one.
 - A stock that has fallen to 0 can be raised again. A change of 0 is accepted, and counts as naming that stock. A change is refused if it takes a stock above 2^56, the most that a release can list.
-- `--print stock` has a row for a stock line of 0 too, with those who chose it and are waiting.
-- Making a record doesn't close a release. If another round follows, such as a refund, the record has to be made again.
-- A past release is one loss for a household that had an eligible entry and no offer but refunded ones, and wasn't struck out. Sitting one out neither adds a loss nor clears one.
-- The draw is refused if an entry's id, a stock line's variant or a past release's number is repeated, or if a past release's number isn't below this one's. A blank seed and a limit of 0 are refused too, and the command refuses a JSON field that it doesn't know, or a repeat of any option but `--past`.
-- A stock line that looks mistyped is reported after the release's other mistakes, and the message names the first such line in the release's order.
-- Sent results are read and checked last, so a mistake in another file, or a payment that can't be applied, is what's reported.
-- Only the results are compared with those sent, so a change that leaves them as they were is accepted. That may be a corrected address, a lost write-off of an item that nobody was waiting for, or a lost strike of a household that had no open offer and nobody waiting or at the limit. A late payment could then take that item, and a refund in that household would be recorded as lost.
+- `--print stock` has a row for each stock line, even one of 0, in the release's order. Its last column counts the entries that chose it and whose result is "waiting".
+- In the table of results, an id or a household's name that's wider than 80 columns is printed whole, and pushes along only the rest of its own row.
+- A blank seed, a limit of 0 and a negative quantity are refused. So is a JSON field that the command doesn't know, or a repeat of any option but `--past`.
+- In judging whether a stock line looks mistyped, every entry's choices count, eligible or not, and a line of 0 counts as listed. It's reported after the release's other mistakes, and the message names the first such line in the release's order.
+- A record that's refused says how many offers are open, and which is first in the drawn order.
+- Sent results are read and checked last, so a mistake in another file, or a payment that can't be applied, is what's reported. A run that accepts them prints what it would without them.
 - A `--sent` file that holds `[]` is the results of a release with no entries. It doesn't mean that nothing has been sent yet.
