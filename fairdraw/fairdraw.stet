@@ -15,8 +15,8 @@ import ./households { are_tied }
 import ./inventory { Inventory }
 import ./journal { Time }
 import ./lineup {
-  Lineup, Place, entries_in, held, households_in, is_indexed, stored_places_can_become, results_at,
-  stay_together, weights_in,
+  Lineup, Place, entries_in, held, households_in, is_indexed, results_at, stay_together,
+  stored_places_can_become, weights_in,
 }
 import ./order { Lottery }
 import ./planning { Plan, Start }

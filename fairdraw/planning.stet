@@ -3,7 +3,7 @@ part proofs/planning
 
 import ./inventory { Inventory, StockChange, change_to, max_quantity }
 import ./lineup {
-  Place, Status, held, households_in, is_indexed, changes_no_stored_offer, settled, stay_together,
+  Place, Status, changes_no_stored_offer, held, households_in, is_indexed, settled, stay_together,
 }
 import ./releases { Variant, quantity_of }
 import ./rounds { Refusal, Round, after_late }

@@ -2,7 +2,7 @@
 part proofs/reruns
 
 import ./journal { Time }
-import ./lineup { EntryResult, Lineup, Status, stored_places_can_become, results_at }
+import ./lineup { EntryResult, Lineup, Status, results_at, stored_places_can_become }
 
 // A place where the draw disagrees with the results that were sent. `Draw.check_sent` says which.
 pub data Conflict {
